@@ -1,0 +1,55 @@
+// The routes by which editors say which entries the dictionary has.
+import error
+import json { Json }
+import server/http { Request, Response }
+import server/verbs { Verbs }
+import ./access { Editor }
+import ./state { Headword, database }
+import ./typed { Typed, normalize }
+
+pub fn add_routes(edit router: http.Router<Text>) {
+  router.read("GET /headwords", list)
+  router.write("POST /headwords", add)
+  router.write("DELETE /headwords/:headword*", remove)
+}
+
+type PageSize = Int where 1 <= it <= 1000
+data Wanted is http.Query { cursor: Text = "", limit: PageSize = 100 }
+
+data Page { headwords: List<Text>, next: Text? }
+Page is Json { writes_null = true }
+
+fn list(_: Editor, request: Request, wanted: Wanted) -> Page {
+  database.read(request, state => {
+    page = state.headwords.all().page(wanted.cursor, wanted.limit, (word, _) => some(copy word))
+    Page { headwords: page.items, next: page.next }
+  })
+}
+
+type Batch = List<Typed> where it.size <= 5000, "must have at most 5000 headwords"
+data NewHeadwords is Json { headwords: Batch }
+data Added is Json { added: Int, total: Int }
+
+fn add(editor: Editor, request: Request, new: NewHeadwords) -> Response {
+  spellings = request.compute(() => new.headwords.map(headword => normalize(headword)))
+  database.write(request, editor, (state, tx) => {
+    size_before = state.headwords.size()
+    for spelling in spellings {
+      if not state.headwords.has(spelling) {
+        state.headwords.insert(spelling, Headword { added_at: tx.now })
+      }
+    }
+
+    total = state.headwords.size()
+    http.json_of(200, Added { added: total - size_before, total })
+  })
+}
+
+fn remove(editor: Editor, request: Request, headword: http.WithSlashes) -> Response {
+  spelling = normalize(headword.text)
+  database.write(request, editor, (state, _) => {
+    if not state.headwords.has(spelling) { fail error.not_found() }
+    state.headwords.remove(spelling)
+    http.empty(204)
+  })
+}

@@ -1,0 +1,43 @@
+import server/scenarios { kill, start }
+import ./scene { add_headwords, editor, with_server }
+
+with scenarios
+
+fn listed() -> Text { editor().get("/headwords").json_at("headwords") }
+
+test "headwords that differ by a macron are stored and removed separately" {
+  with_server(() => {
+    add_headwords(["keke", "kēkē", "kekē"])
+    expect editor().delete("/headwords/{"Kekē".percent_encode()}").status() == 204
+    expect editor().delete("/headwords/{"kēke".percent_encode()}").status() == 404
+    kill()
+    start([])
+    expect listed() == `["keke","kēkē"]`
+  })
+}
+
+test "a headword is stored once, however it's typed" {
+  with_server(() => {
+    add_headwords(["kākā"])
+    reply = editor().post("/headwords", `{"headwords":[" KA\u0304KĀ","kea","Kea"]}`)
+    expect reply.body == `{"added":1,"total":2}`
+  })
+}
+
+test "a batch with a blank headword adds nothing" {
+  with_server(() => {
+    reply = editor().post("/headwords", `{"headwords":["kea"," "]}`)
+    expect reply.status() == 400 and reply.text_at("field") == "headwords[1]"
+    expect listed() == "[]"
+  })
+}
+
+test "headwords are listed in pages" {
+  with_server(() => {
+    add_headwords(["tahi", "rua", "toru"])
+    first = editor().get("/headwords?limit=2")
+    expect first.json_at("headwords") == `["rua","tahi"]`
+    second = editor().get("/headwords?cursor={first.text_at("next")}")
+    expect second.body == `{"headwords":["toru"],"next":null}`
+  })
+}
