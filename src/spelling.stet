@@ -1,0 +1,108 @@
+// Compares spellings by the editors' rules.
+import unicode
+import ./policy { Policy }
+import ./typed { normalize }
+
+// Short Māori words are so close together that anything less would relate most of them, such as
+// "ma" and "manga", or "kete" and "keke".
+const min_stem_letters = 3
+const min_letters_for_typo = 5
+
+// A spelling, ready to be compared. Only `text` says which word it is: distinct headwords can have
+// the same `key`.
+pub data Word {
+  text: Text,
+  key: Text,          // the text after the rules for macrons and doubled letters
+  forms: List<Text>,  // the key, and each stem that's left when one ending is taken off it
+}
+
+pub type Speller { macrons: Bool, doubled_letters: Bool, typos: Bool, endings: List<Text> = [] }
+
+pub fn Speller.new(policy: Policy) -> Speller {
+  speller = Speller {
+    macrons: policy.macrons,
+    doubled_letters: policy.doubled_letters,
+    typos: policy.typos,
+  }
+
+  Speller { ..speller, endings: policy.endings.map(ending => speller.key(normalize(ending))) }
+}
+
+// `text` has to be normalized already.
+pub fn Speller.word(self, text: Str) -> Word {
+  claim result.text == text
+
+  key = @key(text)
+
+  // Every stem is kept, since "arahia" could be "arahi" + "a" or "ara" + "hia".
+  var forms: List<Text> = [key]
+  for ending in @endings {
+    if key.strip_suffix(ending) is some(stem) and is_stem(stem) { forms.push_unique(stem) }
+  }
+
+  Word { text, key, forms }
+}
+
+fn Speller.key(self, text: Str) -> Text {
+  var key = "", previous: Char? = none
+  for c in text.chars {
+    short = short_vowel(c)
+    is_doubled = @doubled_letters and previous == short and unicode.is_letter(c)
+    if is_doubled { _ = key.pop() }
+    is_long = is_doubled or c != short
+    key.push_char(if is_long and not @macrons { long_vowel(short) } else { short })
+    previous = short
+  }
+
+  key
+}
+
+// Older fonts and keyboards mark a long vowel with two dots.
+table short_vowel(c: Char) -> Char {
+  'ā' or 'ä' => 'a'
+  'ē' or 'ë' => 'e'
+  'ī' or 'ï' => 'i'
+  'ō' or 'ö' => 'o'
+  'ū' or 'ü' => 'u'
+  else       => c
+}
+
+table long_vowel(c: Char) -> Char {
+  'a'  => 'ā'
+  'e'  => 'ē'
+  'i'  => 'ī'
+  'o'  => 'ō'
+  'u'  => 'ū'
+  else => c
+}
+
+// Every Māori word ends in a vowel.
+fn is_stem(text: Str) -> Bool {
+  letters = text.char_list()
+  letters.size >= min_stem_letters
+    and short_vowel(letters[letters.size - 1]) is 'a' | 'e' | 'i' | 'o' | 'u'
+}
+
+// Returns whether the two differ only in macrons, doubled letters and endings.
+pub fn Word.matches(self, other: Word) -> Bool { @forms.any(form => other.forms.has(form)) }
+
+// Returns whether this could be `longer` half typed. "pa" isn't a beginning of "paa" while the
+// rules make them two spellings of one whole word.
+pub fn Word.is_beginning_of(self, longer: Word) -> Bool {
+  @key != longer.key and (longer.key.starts_with(@key) or longer.text.starts_with(@text))
+}
+
+// Returns whether someone who typed one and then the other was probably after the same word.
+pub fn Speller.are_alike(self, a: Word, b: Word) -> Bool {
+  a.matches(b) or (@typos and differ_by_typo(a.key.char_list(), b.key.char_list()))
+}
+
+// A typo adds, drops or changes one letter, or swaps two that are next to each other.
+fn differ_by_typo(a: [Char], b: [Char]) -> Bool {
+  if max(a.size, b.size) < min_letters_for_typo { return false }
+  start = a.common_prefix(b).size
+  end = a[start..].common_suffix(b[start..]).size
+  left = a[start..a.size - end]
+  right = b[start..b.size - end]
+  max(left.size, right.size) == 1 or (left.size == 2 and left.reversed() == right)
+}

@@ -1,0 +1,74 @@
+fn match_by(policy: Policy, a: Str, b: Str) -> Bool {
+  speller = Speller(policy)
+  speller.word(a).matches(speller.word(b))
+}
+
+fn alike_by(policy: Policy, a: Str, b: Str) -> Bool {
+  speller = Speller(policy)
+  speller.are_alike(speller.word(a), speller.word(b))
+}
+
+fn begins_by(policy: Policy, a: Str, b: Str) -> Bool {
+  speller = Speller(policy)
+  speller.word(a).is_beginning_of(speller.word(b))
+}
+
+test "the usual rules overlook macrons and doubled letters" {
+  expect match_by(Policy {}, "māori", each("maori", "maaori", "mäori", "māaori", "maorri", "maōri"))
+  expect not match_by(Policy {}, "māori", "mauri")
+  expect not match_by(Policy {}, "100", "10")
+}
+
+test "where macrons matter, a doubled vowel is still a long one" {
+  policy = Policy { macrons: false }
+  expect match_by(policy, "māori", each("maaori", "mäori", "māorri"))
+  expect not match_by(policy, "maori", each("māori", "maaori"))
+}
+
+test "the rule for doubled letters can be turned off" {
+  policy = Policy { doubled_letters: false }
+  expect match_by(policy, "māori", "maori")
+  expect not match_by(policy, "māori", each("maaori", "māorri"))
+}
+
+test "a word matches itself with an ending" {
+  expect match_by(Policy {}, "kōrero", each("kōrerotia", "koorerottia", "korerotanga"))
+  expect match_by(Policy {}, "kōrerohia", "kōrerotia")
+  expect match_by(Policy {}, "arahia", each("ara", "arahi"))
+  expect not match_by(Policy {}, "ara", "arahi")
+}
+
+test "what's left without the ending has to look like a word" {
+  expect not match_by(Policy {}, "manga", each("ma", "mahia"))
+  expect not match_by(Policy {}, "kura", "kuria")
+}
+
+test "the editors' endings replace the usual ones, however they're typed" {
+  policy = Policy { endings: [" TĀNGA"] }
+  expect match_by(policy, "kaitiaki", "kaitiakitanga")
+  expect not match_by(policy, "kōrero", "kōrerotia")
+}
+
+test "one typo is allowed in a longer word" {
+  slip = each("whakpapa", "whakapapam", "whakapupa", "hwakapapa")
+  expect alike_by(Policy {}, "whakapapa", slip) and alike_by(Policy {}, slip, "whakapapa")
+  expect not alike_by(Policy { typos: false }, "whakapapa", slip)
+  expect not match_by(Policy {}, "whakapapa", slip)
+  expect not alike_by(Policy {}, "whakapapa", "whakapupu")
+  expect not alike_by(Policy {}, "kete", "keke")
+}
+
+test "a beginning needn't have its macrons yet" {
+  expect begins_by(Policy {}, each("w", "whā", "whan", "whaana"), "whānau")
+  expect not begins_by(Policy {}, each("whānau", "whanau", "whānaunga", "hānau"), "whānau")
+  expect not begins_by(Policy {}, "pa", "paa")
+  expect begins_by(Policy { macrons: false }, "ma", "maaori")
+}
+
+test "whatever the rules, a word cut off before a new letter is a beginning" (
+  policy: Policy,
+  start: Text,
+  rest: Text,
+) {
+  expect begins_by(policy, "{start}a", "{start}ak{rest}")
+}
