@@ -9,10 +9,12 @@ import server/http
 import server/saved_state
 import ./access
 import ./headwords
+import ./policy_routes
 import ./state { database }
 
 fn add_routes(edit router: http.Router<Text>) {
   headwords.add_routes(edit router)
+  policy_routes.add_routes(edit router)
   router.health("/healthz", () => true)
 }
 

@@ -7,6 +7,8 @@ fn expect_editors_routes_refuse(client: TestClient, status: Int) {
   expect client.get("/headwords").status() == status
   expect client.post("/headwords", `{"headwords":["kai"]}`).status() == status
   expect client.delete("/headwords/kai").status() == status
+  expect client.get("/rules").status() == status
+  expect client.patch("/rules", `{"typos":false}`).status() == status
 }
 
 test "only editors can use the editors' routes" {

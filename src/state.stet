@@ -1,12 +1,14 @@
 // The stored data.
 import server/saved_state { Tx }
 import server/store
+import ./policy { Policy }
 
 pub data Headword { added_at: Moment }
 
 pub type State {
   // The key is the normalized spelling, which keeps its macrons.
   pub headwords: store.Table<Text, Headword> = store.Table(),
+  pub policy: Policy = Policy {},
 }
 
 pub State is store.Tables
