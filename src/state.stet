@@ -1,14 +1,21 @@
-// The stored data.
+// The stored data. Only what happened is stored, and the lists are worked out when they're read, so
+// a new headword, a changed rule or a late event applies to the whole history at once.
 import server/saved_state { Tx }
 import server/store
+import ./event { Action, Event }
 import ./policy { Policy }
 
 pub data Headword { added_at: Moment }
+
+// An event's visit, its time, and how many of that visit's events arrived before it, which orders
+// those with the same time.
+type EventKey = (Text, Moment, Int)
 
 pub type State {
   // The key is the normalized spelling, which keeps its macrons.
   pub headwords: store.Table<Text, Headword> = store.Table(),
   pub policy: Policy = Policy {},
+  events: store.Table<EventKey, Action, store.OnDisk> = store.Table(),
 }
 
 pub State is store.Tables
@@ -16,5 +23,44 @@ pub State is store.Tables
 pub const database = saved_state.Database<State>.new()
 
 pub State is saved_state.Stored {
-  fn rules(_before: State, _after: State, edit _tx: Tx) {}
+  fn rules(before: State, after: State, edit tx: Tx) {
+    State { events, headwords: _, policy: _ } = after
+
+    only_added = events.all_old_rows(before.events, _ => false)
+    kept_events = tx.keeps_rule("a stored event is never changed or removed", only_added)
+    proved require kept_events
+  }
+}
+
+const max_events_per_visit = 5000
+
+pub data VisitIsFull { event_index: Int }
+
+// Stores each event under its visit, unless it's there already, and returns how many were new.
+pub fn State.record(edit self, batch: [(Text, Event)]) -> Int {
+  claim @keeps_events_of(old self)
+
+  var recorded = 0
+  for event_index, (visit, event) in batch {
+    invariant @keeps_events_of(old self)
+
+    if @events.all().under((visit, event.at)).any(row => row.value() == event.action) { continue }
+    arrival = @events.count_under(visit)
+    if arrival >= max_events_per_visit { fail VisitIsFull { event_index } }
+    @events.insert((visit, event.at, arrival), event.action)
+    recorded += 1
+  }
+
+  recorded
+}
+
+spec fn State.keeps_events_of(self, earlier: State) -> Bool {
+  every key: EventKey {
+    if earlier.events.row(key) is some(action) { @events.row(key) == action }
+  }
+}
+
+// Returns a visit's events in the order that they happened.
+pub fn State.events_of(self, visit: Str) -> List<Event> {
+  @events.all().under(visit).map(row => Event { at: row.key().1, action: row.value() })
 }
