@@ -1,0 +1,80 @@
+// Links a visit's searches into attempts to find one word.
+import ./event { Event }
+import ./spelling { Speller, Word }
+
+pub data Search { at: Moment, word: Word, has_results: Bool }
+
+pub type Attempt {
+  pub readonly searches: List<Search>,
+  pub readonly opened: List<Text> = [],  // the headwords that were opened from the last search
+
+  // What a retry is compared with. It isn't always the last search, or rubbing out "rorohiko" down
+  // to "r" and typing "runga" would chain two different words together.
+  aim: Word,
+}
+  claim @searches.size > 0
+  claim any search in @searches { search.word == @aim }
+  claim @searches.last() is some(last) and (last.word == @aim or last.word.is_beginning_of(@aim))
+
+fn Attempt.new(search: Search) -> Attempt { Attempt { searches: [search], aim: search.word } }
+
+pub fn Attempt.last_search(self) -> read Search { @searches[@searches.size - 1] }
+
+// The longer search may have come first, since a site that searches at each key also sees a word
+// being rubbed out.
+pub fn Attempt.is_half_typed(self, word: Word) -> Bool {
+  @searches.any(other => word.is_beginning_of(other.word))
+}
+
+// Returns whether the visitor still had nothing, and hadn't yet given up, at that time.
+pub fn Attempt.is_open_at(self, at: Moment, window: Duration) -> Bool {
+  @opened.is_empty() and at - @last_search().at <= window
+}
+
+fn Attempt.is_retried_by(self, word: Word, speller: Speller) -> Bool {
+  // Starting a new attempt never leaves a beginning behind to be taken for a whole word.
+  claim if @last_search().word.is_beginning_of(word) {
+    result or @is_half_typed(@last_search().word)
+  }
+
+  if @aim.is_beginning_of(word) or word.is_beginning_of(@aim) { return true }
+
+  // A shortened search can be respelled too, but typing on from it starts a different word.
+  previous = @last_search().word
+  speller.are_alike(@aim, word)
+    or (speller.are_alike(previous, word) and not previous.is_beginning_of(word))
+}
+
+fn Attempt.add_retry(edit self, take search: Search) {
+  if not search.word.is_beginning_of(@aim) { @aim = search.word }
+  @searches.push(search)
+}
+
+// An entry that's opened after a search with no results was reached some other way.
+fn Attempt.add_opened(edit self, headword: Str) {
+  if @last_search().has_results { @opened.push_unique(headword) }
+}
+
+// `events` are one visit's, in the order that they happened.
+pub fn link(events: [Event], speller: Speller, window: Duration) -> List<Attempt> {
+  // The attempts have as many searches between them as the visit had.
+  claim result.sum(attempt => attempt.searches.size)
+    == events.count(event => event.action is :searched(_, _))
+
+  var attempts = List<Attempt>()
+  for event in events {
+    latest = attempts.size - 1
+    match event.action {
+      :searched(query, results) => {
+        search = Search { at: event.at, word: speller.word(query), has_results: results > 0 }
+        is_retry = latest >= 0
+          and attempts[latest].is_open_at(search.at, window)
+          and attempts[latest].is_retried_by(search.word, speller)
+        if is_retry { attempts[latest].add_retry(search) } else { attempts.push(Attempt(search)) }
+      }
+      :opened(headword) => if latest >= 0 { attempts[latest].add_opened(headword) }
+    }
+  }
+
+  attempts
+}
