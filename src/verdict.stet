@@ -1,0 +1,84 @@
+// Decides what one attempt says about the dictionary.
+import ./attempts { Attempt, Search }
+import ./dictionary { Dictionary }
+import ./spelling { Speller, Word }
+
+// A spelling that failed, and the entry that its retry led to.
+pub data Correction { spelling: Text, headword: Text }
+
+// An attempt has just one verdict, however many searches it took.
+pub type Verdict =
+  | settled  // Nothing failed, or the word has since been written.
+  | corrected(List<Correction>)
+  | unconfirmed(Word)  // It looks like something we have, but the visitor didn't open that.
+  | missing(Word)
+
+pub fn judge(attempt: Attempt, dictionary: Dictionary, speller: Speller) -> Verdict {
+  // A word is reported only if a search for it failed, we don't have it, and it wasn't half typed.
+  claim if result is :missing(word) | :unconfirmed(word) {
+    (any search in attempt.searches { search.word == word and not search.has_results })
+      and not dictionary.has(word.text)
+      and every search in attempt.searches { not word.is_beginning_of(search.word) }
+  }
+
+  // No headword is taken for a misspelling, and only the very entry that was opened gets credit.
+  claim if result is :corrected(found) {
+    every correction in found {
+      not dictionary.has(correction.spelling)
+        and dictionary.has(correction.headword)
+        and attempt.opened.has(correction.headword)
+    }
+  }
+
+  corrections = find_corrections(attempt, dictionary, speller)
+  if not corrections.is_empty() { return :corrected(corrections) }
+
+  // The last try is the likeliest to have had its slips mended.
+  miss = attempt.searches.last_where(search => is_miss(search, attempt)) else return :settled
+  if dictionary.has(miss.word.text) { return :settled }
+
+  is_familiar =
+    not dictionary.matches(miss.word).is_empty() or was_respelled(miss.word, attempt, speller)
+  if is_familiar { :unconfirmed(miss.word) } else { :missing(miss.word) }
+}
+
+// A search that worked when it was simply repeated wasn't at fault.
+fn is_miss(search: Search, attempt: Attempt) -> Bool {
+  last = attempt.last_search()
+  worked_later = last.has_results and last.word.text == search.word.text
+  not search.has_results and not worked_later and not attempt.is_half_typed(search.word)
+}
+
+// Returns whether the attempt ended with results for another spelling of the whole word.
+fn was_respelled(word: Word, attempt: Attempt, speller: Speller) -> Bool {
+  last = attempt.last_search()
+  last.has_results and speller.are_alike(word, last.word) and not attempt.is_half_typed(last.word)
+}
+
+fn find_corrections(
+  attempt: Attempt,
+  dictionary: Dictionary,
+  speller: Speller,
+) -> List<Correction> {
+  // Trying the same spelling again adds no evidence.
+  claim result.all_distinct(correction => correction)
+
+  entries = attempt.opened.filter(text => dictionary.has(text)).map(text => speller.word(text))
+  first_entry = entries.first() else return []
+
+  var corrections = List<Correction>()
+  for search in attempt.searches {
+    spelling = search.word.text
+    if dictionary.has(spelling) or not is_miss(search, attempt) { continue }
+
+    // Someone who settles for an unrelated entry still lacks their word. But the site may list a
+    // word under a headword that the rules don't connect it with, as "tīkina" is under "tiki".
+    var meant = entries.filter(entry => speller.are_alike(search.word, entry))
+    if meant.is_empty() and was_respelled(search.word, attempt, speller) { meant.push(first_entry) }
+    for entry in meant {
+      corrections.push_unique(Correction { spelling, headword: entry.text })
+    }
+  }
+
+  corrections
+}
