@@ -1,5 +1,9 @@
 // A short way to write a visit in a test.
+import time { Date }
 import ./event { Event }
+import ./period { Period }
+import ./state { Headword, State }
+import ./survey { Survey }
 
 // In "kaka? kākā >kākā +90 kea?", a search fails, one has results, an entry is opened, 90 seconds
 // pass and another search fails.
@@ -19,3 +23,25 @@ pub fn visit(steps: Str) -> List<Event> {
 
   events
 }
+
+pub const headwords: List<Text> = ["kaka", "kākā", "keke", "kōrero", "roro", "tiki", "whānau"]
+
+// Returns a State that has those headwords and these visits, which each begin on day 0.
+pub fn state_with(visits: [Str]) -> State {
+  var state = State()
+  for headword in headwords {
+    state.headwords.put(headword, Headword { added_at: Moment.epoch() })
+  }
+
+  for number, steps in visits {
+    _ = state.record(visit(steps).map(event => ("v{number}", copy event)))
+  }
+
+  state
+}
+
+pub fn day(number: u8) -> Period {
+  Period { from: Date.from_day_number(number), to: Date.from_day_number(number) }
+}
+
+pub fn survey_of(visits: [Str]) -> Survey { Survey(state_with(visits), day(0)) }

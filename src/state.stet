@@ -3,6 +3,7 @@
 import server/saved_state { Tx }
 import server/store
 import ./event { Action, Event }
+import ./period { Period }
 import ./policy { Policy }
 
 pub data Headword { added_at: Moment }
@@ -11,14 +12,24 @@ pub data Headword { added_at: Moment }
 // those with the same time.
 type EventKey = (Text, Moment, Int)
 
+data EventIndexes { failed_at: store.Index<Moment> }
+
+EventIndexes is store.Indexes<EventKey, Action> {
+  fn add_keys(edit self, key: EventKey, action: Action) {
+    if action is :searched(_, 0) { @failed_at.add(key.1) }
+  }
+}
+
 pub type State {
   // The key is the normalized spelling, which keeps its macrons.
   pub headwords: store.Table<Text, Headword> = store.Table(),
   pub policy: Policy = Policy {},
-  events: store.Table<EventKey, Action, store.OnDisk> = store.Table(),
+  events: store.Table<EventKey, Action, store.OnDisk, EventIndexes> = store.Table(),
 }
 
 pub State is store.Tables
+
+pub fn State.new() -> State { State {} }
 
 pub const database = saved_state.Database<State>.new()
 
@@ -63,4 +74,13 @@ spec fn State.keeps_events_of(self, earlier: State) -> Bool {
 // Returns a visit's events in the order that they happened.
 pub fn State.events_of(self, visit: Str) -> List<Event> {
   @events.all().under(visit).map(row => Event { at: row.key().1, action: row.value() })
+}
+
+pub fn State.visits_with_failures(self, period: Period) -> List<Text> {
+  var visits = Set<Text>()
+  for row in @events.all_by(it => it.failed_at).from(period.start()).before(period.end()) {
+    visits.add(row.key().0)
+  }
+
+  visits.keys().sorted()
 }

@@ -1,11 +1,11 @@
 import ./attempts
 import ./policy { Policy }
-import ./shorthand { visit }
+import ./shorthand { headwords, visit }
 
 // Writes out the verdict on a visit's only attempt.
 fn judged(steps: Str) -> Text {
   speller = Speller(Policy {})
-  dictionary = Dictionary(["kaka", "kākā", "keke", "kōrero", "roro", "tiki", "whānau"], speller)
+  dictionary = Dictionary(headwords, speller)
   linked = attempts.link(visit(steps), speller, 60s)
   expect linked.size == 1
   match judge(linked[0], dictionary, speller) {
