@@ -11,12 +11,14 @@ import server/saved_state_disk
 import ./access
 import ./event_routes
 import ./headwords
+import ./list_routes
 import ./policy_routes
 import ./state { database }
 
 fn add_routes(edit router: http.Router<Text>) {
   event_routes.add_routes(edit router)
   headwords.add_routes(edit router)
+  list_routes.add_routes(edit router)
   policy_routes.add_routes(edit router)
   router.health("/healthz", () => true)
 }

@@ -9,6 +9,7 @@ fn expect_editors_routes_refuse(client: TestClient, status: Int) {
   expect client.delete("/headwords/kai").status() == status
   expect client.get("/rules").status() == status
   expect client.patch("/rules", `{"typos":false}`).status() == status
+  expect client.get("/cross-references").status() == status
 }
 
 test "only editors can use the editors' routes" {

@@ -1,0 +1,54 @@
+// The routes that give editors their ranked lists.
+import error
+import json { Json }
+import time { Date }
+import server/http { Request, Response }
+import server/verbs { Verbs }
+import ./access { Editor }
+import ./cross_references
+import ./period { Period }
+import ./state { database }
+import ./survey { Survey }
+
+pub fn add_routes(edit router: http.Router<Text>) {
+  router.read("GET /cross-references", list_cross_references)
+}
+
+const usual_days = 90
+
+type PageSize = Int where 1 <= it <= 500
+data Wanted is http.Query { from: Date?, to: Date?, offset: Size = 0, limit: PageSize = 50 }
+
+fn Wanted.period(self, now: Moment) -> Period {
+  to = @to else time.date(now)
+  from = error.check_field("to", @from else to.plus_days(1 - usual_days), "is too early")
+  if to < from {
+    fail error.with_field(error.bad_request("can't be after `to`"), "from")
+  }
+
+  Period { from, to }
+}
+
+data Page<Row> { from: Date, to: Date, total: Int, items: List<Row> }
+Page<Row: Json> is Json
+
+fn Wanted.page<Row: Copy + Owned>(
+  self,
+  request: Request,
+  rank: pure fn(Survey) -> List<Row>,
+) -> Page<Row> {
+  period = @period(Clock.now())
+  database.read(request, state => {
+    rows = rank(Survey(state, period))
+    items = rows[min(@offset, rows.size)..].first_items(@limit)
+    Page { from: period.from, to: period.to, total: rows.size, items }
+  })
+}
+
+fn list_cross_references(
+  _: Editor,
+  request: Request,
+  wanted: Wanted,
+) -> Page<cross_references.CrossReference> {
+  wanted.page(request, cross_references.ranked)
+}

@@ -1,0 +1,81 @@
+import server/scenarios { day, kill, move_clock, start }
+import ./scene { add_headwords, editor, opened, post_events, searched, with_server }
+
+with scenarios
+
+// Each event is sent by itself, last first.
+fn post_retry(visit: Str, spelling: Str, headword: Str) {
+  for event in [
+    opened(visit, 12, headword),
+    searched(visit, 10, headword, 2),
+    searched(visit, 0, spelling, 0),
+  ] {
+    expect post_events([event]).status() == 200
+  }
+}
+
+fn total(target: Str) -> Int { editor().get(target).int_at("total") }
+
+test "a third visit makes a suggestion, and a resent one doesn't" {
+  with_server(() => {
+    add_headwords(["kaka", "kākā"])
+    for visit in ["v1", "v2", "v2"] { post_retry(visit, "kaakaa", "kākā") }
+    expect total("/cross-references") == 0
+
+    post_retry("v3", " Kaakaa", "ka\u{304}ka\u{304}")
+    kill()
+    start([])
+    evidence = `{"at":"2027-03-01T08:00:00.000Z","found_by":"kākā","searches":2}`
+    expect editor().get("/cross-references").json_at("items")
+      == `[{"spelling":"kaakaa","headword":"kākā","visits":3,"attempts":3,"gave_up":0,`
+        + `"other_matches":["kaka"],"evidence":[`
+        + "{evidence},{evidence},{evidence}]}]"
+  })
+}
+
+test "changes to the rules and the headwords apply to earlier searches" {
+  with_server(() => {
+    for visit in ["v1", "v2", "v3"] { post_retry(visit, "kaakaa", "kākā") }
+    expect total("/cross-references") == 0
+    add_headwords(["kākā"])
+    for (patch, expected) in [
+      (`{"retry_seconds":9}`, 0),
+      (`{"retry_seconds":10}`, 1),
+      (`{"min_visits":4}`, 0),
+      (`{"min_visits":3}`, 1),
+      (`{"doubled_letters":false}`, 0),
+    ] {
+      expect editor().patch("/rules", patch).status() == 200
+      expect total("/cross-references") == expected
+    }
+  })
+}
+
+test "a list covers the last 90 days, unless it's asked for others" {
+  with_server(() => {
+    add_headwords(["kākā"])
+    for visit in ["v1", "v2", "v3"] { post_retry(visit, "kaakaa", "kākā") }
+    move_clock(day * 89)
+    expect total("/cross-references") == 1
+    move_clock(day)
+    expect editor().get("/cross-references").body
+      == `{"from":"2027-03-02","to":"2027-05-30","total":0,"items":[]}`
+    expect total("/cross-references?from=2027-03-01&to=2027-03-01") == 1
+    expect total("/cross-references?from=0001-01-01&to=9999-12-31") == 1
+    expect editor().get("/cross-references?from=2027-03-02&to=2027-03-01").status() == 400
+  })
+}
+
+test "a list comes in pages" {
+  with_server(() => {
+    add_headwords(["kākā"])
+    for spelling in ["kaaka", "kaakaa", "kakaa"] {
+      for number in 0..3 { post_retry("{spelling}{number}", spelling, "kākā") }
+    }
+
+    page = editor().get("/cross-references?offset=1&limit=1")
+    expect page.int_at("total") == 3 and page.int_at("items.size") == 1
+    expect page.text_at("items.0.spelling") == "kaakaa"
+    expect editor().get("/cross-references?offset=9").int_at("items.size") == 0
+  })
+}
