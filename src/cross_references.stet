@@ -56,6 +56,11 @@ pub fn ranked(survey: Survey) -> List<CrossReference> {
   rows
 }
 
+// A spelling that has a suggestion is left off the other lists.
+pub fn suggested_spellings(survey: Survey) -> Set<Text> {
+  Set.of(ranked(survey).map(row => copy row.spelling))
+}
+
 spec fn visits_behind(survey: Survey, correction: Correction) -> Int {
   retries = survey.retries.filter(retry => retry.correction == correction)
   Set.of(retries.map(retry => retry.visit)).size

@@ -6,12 +6,14 @@ import server/http { Request, Response }
 import server/verbs { Verbs }
 import ./access { Editor }
 import ./cross_references
+import ./missing_words
 import ./period { Period }
 import ./state { database }
 import ./survey { Survey }
 
 pub fn add_routes(edit router: http.Router<Text>) {
   router.read("GET /cross-references", list_cross_references)
+  router.read("GET /missing-words", list_missing_words)
 }
 
 const usual_days = 90
@@ -51,4 +53,12 @@ fn list_cross_references(
   wanted: Wanted,
 ) -> Page<cross_references.CrossReference> {
   wanted.page(request, cross_references.ranked)
+}
+
+fn list_missing_words(
+  _: Editor,
+  request: Request,
+  wanted: Wanted,
+) -> Page<missing_words.MissingWord> {
+  wanted.page(request, missing_words.ranked)
 }

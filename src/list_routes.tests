@@ -79,3 +79,24 @@ test "a list comes in pages" {
     expect editor().get("/cross-references?offset=9").int_at("items.size") == 0
   })
 }
+
+test "a word is missing until the editors write it" {
+  with_server(() => {
+    events = [
+      searched("v1", 0, "roroh", 0),
+      searched("v1", 1, "Rorohiko", 0),
+      searched("v2", 2, "roorohiko", 0),
+      searched("v1", 9, "hiko", 3),
+      opened("v1", 12, "hiko"),
+      searched("v3", 20, "rorohiko", 0),
+    ]
+    expect post_events(events).status() == 200
+    expect editor().get("/missing-words").json_at("items")
+      == `[{"word":"rorohiko","visits":3,"attempts":3,`
+        + `"spellings":[{"text":"rorohiko","attempts":2},{"text":"roorohiko","attempts":1}],`
+        + `"opened_instead":[{"text":"hiko","attempts":1}]}]`
+
+    add_headwords(["rorohiko"])
+    expect total("/missing-words") == 0
+  })
+}

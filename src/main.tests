@@ -10,6 +10,7 @@ fn expect_editors_routes_refuse(client: TestClient, status: Int) {
   expect client.get("/rules").status() == status
   expect client.patch("/rules", `{"typos":false}`).status() == status
   expect client.get("/cross-references").status() == status
+  expect client.get("/missing-words").status() == status
 }
 
 test "only editors can use the editors' routes" {
