@@ -10,10 +10,12 @@ import ./missing_words
 import ./period { Period }
 import ./state { database }
 import ./survey { Survey }
+import ./unconfirmed
 
 pub fn add_routes(edit router: http.Router<Text>) {
   router.read("GET /cross-references", list_cross_references)
   router.read("GET /missing-words", list_missing_words)
+  router.read("GET /unconfirmed-spellings", list_unconfirmed)
 }
 
 const usual_days = 90
@@ -61,4 +63,8 @@ fn list_missing_words(
   wanted: Wanted,
 ) -> Page<missing_words.MissingWord> {
   wanted.page(request, missing_words.ranked)
+}
+
+fn list_unconfirmed(_: Editor, request: Request, wanted: Wanted) -> Page<unconfirmed.Unconfirmed> {
+  wanted.page(request, unconfirmed.ranked)
 }

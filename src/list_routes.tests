@@ -100,3 +100,17 @@ test "a word is missing until the editors write it" {
     expect total("/missing-words") == 0
   })
 }
+
+test "evidence that's split between two headwords is shown as unconfirmed" {
+  with_server(() => {
+    add_headwords(["kaka", "kākā", "kakā"])
+    for visit in ["v1", "v2"] { post_retry(visit, "kaakaa", "kākā") }
+    post_retry("v3", "kaakaa", "kaka")
+    expect post_events([searched("v4", 0, "kaakaa", 0)]).status() == 200
+    expect total("/cross-references") == 0 and total("/missing-words") == 0
+    expect editor().get("/unconfirmed-spellings").json_at("items")
+      == `[{"spelling":"kaakaa","visits":4,"gave_up":1,"matches":["kaka","kakā","kākā"],`
+        + `"led_to":[{"headword":"kākā","visits":2},{"headword":"kaka","visits":1}],`
+        + `"opened_instead":[]}]`
+  })
+}

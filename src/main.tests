@@ -11,6 +11,7 @@ fn expect_editors_routes_refuse(client: TestClient, status: Int) {
   expect client.patch("/rules", `{"typos":false}`).status() == status
   expect client.get("/cross-references").status() == status
   expect client.get("/missing-words").status() == status
+  expect client.get("/unconfirmed-spellings").status() == status
 }
 
 test "only editors can use the editors' routes" {
