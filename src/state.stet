@@ -51,11 +51,17 @@ pub data VisitIsFull { event_index: Int }
 pub fn State.record(edit self, batch: [(Text, Event)]) -> Int {
   claim @keeps_events_of(old self)
 
+  // This saves reading the same rows for each event, if a visit has many at one time.
+  var known = Map<(Text, Moment), Set<Action>>()
   var recorded = 0
   for event_index, (visit, event) in batch {
     invariant @keeps_events_of(old self)
 
-    if @events.all().under((visit, event.at)).any(row => row.value() == event.action) { continue }
+    instant: (Text, Moment) = (visit, event.at)
+    edit actions =
+      known.get_or_insert_by(instant, () => Set.of(@events.all().under(instant).values()))
+    if not actions.add(event.action) { continue }
+
     arrival = @events.count_under(visit)
     if arrival >= max_events_per_visit { fail VisitIsFull { event_index } }
     @events.insert((visit, event.at, arrival), event.action)
