@@ -2,6 +2,9 @@
 import ./event { Event }
 import ./spelling { Speller, Word }
 
+// Someone who opens more entries than this from one search is browsing.
+const max_opened = 10
+
 pub data Search { at: Moment, word: Word, has_results: Bool }
 
 pub type Attempt {
@@ -52,7 +55,7 @@ fn Attempt.add_retry(edit self, take search: Search) {
 
 // An entry that's opened after a search with no results was reached some other way.
 fn Attempt.add_opened(edit self, headword: Str) {
-  if @last_search().has_results { @opened.push_unique(headword) }
+  if @last_search().has_results and @opened.size < max_opened { @opened.push_unique(headword) }
 }
 
 // `events` are one visit's, in the order that they happened.

@@ -38,3 +38,8 @@ test "typing a word and rubbing it out are one attempt, and the next word is ano
   expect linked("r ror? rorohiko? roro? r ru runga") == "r ror rorohiko roro r | ru runga"
   expect linked("whakapapa? whaka whakat") == "whakapapa whaka | whakat"
 }
+
+test "only the first ten entries that are opened count" {
+  ten = "kai >a >e >h >i >k >m >n >o >p >r"
+  expect linked("{ten} >t") == ten
+}
