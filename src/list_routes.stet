@@ -13,9 +13,12 @@ import ./survey { Survey }
 import ./unconfirmed
 
 pub fn add_routes(edit router: http.Router<Text>) {
-  router.read("GET /cross-references", list_cross_references)
-  router.read("GET /missing-words", list_missing_words)
-  router.read("GET /unconfirmed-spellings", list_unconfirmed)
+  // A list reads every visit that had a failed search in its period.
+  router.with(http.Options { time_limit: 120s, memory: 2 << 30 }, lists => {
+    lists.read("GET /cross-references", list_cross_references)
+    lists.read("GET /missing-words", list_missing_words)
+    lists.read("GET /unconfirmed-spellings", list_unconfirmed)
+  })
 }
 
 const usual_days = 90

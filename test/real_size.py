@@ -1,0 +1,134 @@
+#!/usr/bin/env python3
+"""Runs the built server on a busy site's traffic, and on the largest input that each route takes.
+
+VISITS sets how much traffic there is.
+"""
+import contextlib
+import datetime
+import hashlib
+import itertools
+import json
+import os
+import subprocess
+import time
+import urllib.error
+import urllib.request
+
+VISITS = int(os.environ.get("VISITS", 30_000))
+SITE, EDITOR = "site-token-for-tests", "editor-token-for-tests"
+START = datetime.datetime.now(datetime.timezone.utc) - datetime.timedelta(days=30)
+LISTS = ["/missing-words", "/cross-references", "/unconfirmed-spellings"]
+
+SYLLABLES = [consonant + vowel for consonant in "hkmnprtw" for vowel in "aeiou"]
+ROOTS = ["".join(parts) for parts in itertools.product(SYLLABLES, repeat=3)]
+
+
+@contextlib.contextmanager
+def server(folder):
+    settings = {"DATA": folder, "SITE_TOKENS": f"site:{SITE}", "EDITOR_TOKENS": f"hine:{EDITOR}"}
+    process = subprocess.Popen([os.environ["PROGRAM"]], env=os.environ | settings, stdout=subprocess.PIPE)
+    try:
+        assert process.stdout.readline().startswith(b"ready")
+        yield
+    finally:
+        process.terminate()
+        process.wait(30)
+
+
+def call(method, path, body=None, token=EDITOR, status=200):
+    data = None if body is None else json.dumps(body, ensure_ascii=False).encode()
+    headers = {"authorization": f"Bearer {token}", "content-type": "application/json"}
+    request = urllib.request.Request(os.environ["URL"] + path, data, headers, method=method)
+    try:
+        reply = urllib.request.urlopen(request, timeout=150)
+    except urllib.error.HTTPError as refusal:
+        reply = refusal
+    text = reply.read()
+    assert reply.status == status, (method, path, reply.status, text)
+    return json.loads(text)
+
+
+def batches(items, size):
+    items = iter(items)
+    while batch := list(itertools.islice(items, size)):
+        yield batch
+
+
+def event(kind, visit, second, **fields):
+    at = START + datetime.timedelta(seconds=second)
+    return {"type": kind, "visit": visit, "at": at.isoformat(), **fields}
+
+
+def post_events(events, status=200):
+    for batch in batches(events, 1000):
+        reply = call("POST", "/events", {"events": batch}, SITE, status)
+    return reply
+
+
+def read_lists():
+    for path in LISTS:
+        began = time.monotonic()
+        page = call("GET", path + "?limit=500")
+        print(f"{path}: {page['total']} rows in {time.monotonic() - began:.1f} s", flush=True)
+        yield page
+
+
+def traffic():
+    """Each of 3000 spellings gets the same number of visits, and a third go on each list."""
+    for number in range(VISITS):
+        visit = hashlib.sha256(str(number).encode()).hexdigest()[:32]
+        root = ROOTS[number % 3000]
+        query = [f"pū{root}ko", f"whaa{root}", f"wha{root}"][number % 3]
+        yield event("search", visit, number, query=query[:4], results=0)
+        yield event("search", visit, number + 1, query=query, results=0)
+        if number % 3 == 1:
+            yield event("search", visit, number + 5, query=f"whā{root}", results=1)
+            yield event("open", visit, number + 9, headword=f"whā{root}")
+
+
+def check_busy_site():
+    for batch in batches(ROOTS, 5000):
+        call("POST", "/headwords", {"headwords": [f"whā{root}" for root in batch]})
+    post_events(traffic())
+    for page in read_lists():
+        assert page["total"] == 1000
+        assert {row["visits"] for row in page["items"]} == {VISITS // 3000}
+
+
+def check_largest_requests():
+    def longest(number):
+        return "kāpu" * 48 + f"{number:08}"
+
+    call("PATCH", "/rules", {"endings": [longest(number) for number in range(100)]})
+    call("POST", "/headwords", {"headwords": [longest(10_000 + number) for number in range(5000)]})
+    assert len(call("GET", "/headwords?limit=1000")["headwords"]) == 1000
+
+    # In a reflected count, each number differs from the last in one digit, so it's a retry.
+    def chain(visit, size):
+        numbers = [0]
+        for place in (1, 10, 100, 1000):
+            numbers = [digit * place + n for digit in range(10) for n in numbers[::(-1) ** digit]]
+        return [event("search", visit, 0, query=longest(n), results=0) for n in numbers[:size]]
+
+    # Two full visits, each a single attempt with every event at the same instant.
+    failing, succeeding = "f" * 100, "s" * 100
+    post_events(chain(failing, 5000))
+    searches = chain(succeeding, 2500)
+    searches[-1]["results"] = 2500
+    post_events(searches)
+    post_events(event("open", succeeding, 0, headword=longest(10_000 + n)) for n in range(2500))
+
+    extra = [event("open", visit, 1, headword="kai") for visit in ("another", failing)]
+    assert post_events(extra, status=409)["field"] == "events[1]"
+    assert post_events(extra[:1]) == {"recorded": 1, "repeated": 0}
+
+    missing, suggested, unconfirmed = read_lists()
+    assert [row["attempts"] for row in missing["items"]] == [1]
+    # 20 failed searches are a typo away from the first ten entries, and 25 from the last search.
+    assert (suggested["total"], unconfirmed["total"]) == (0, 45)
+
+
+with server("busy"):
+    check_busy_site()
+with server("largest"):
+    check_largest_requests()
