@@ -15,3 +15,22 @@
 5. We're never told to write a word that we already have, or to point to an entry that we don't have.
 6. A search that the service accepted is never lost, and sending it again never counts it twice.
 7. Only editors can see what people searched for, or change the headwords and the rules.
+
+## Other rules
+- Queries and headwords are stored in lower case, with their spacing tidied and invisible characters removed. So entries that differ only by case are one headword.
+- Two dots over a vowel are compared as a macron.
+- An ending comes off only if it leaves at least three letters, and the last is a vowel.
+- An event with the same visit, time and contents as another is a repeat. Different events with the same time keep the order in which they arrived.
+- A retry is a quick search in the same visit that respells, extends or shortens the word. The pause is measured from the search before, so a chain may last longer.
+- Opening an entry ends an attempt. It counts only if the latest search had results, however long ago that was, and only the first ten entries do.
+- A search is half typed if it's the beginning of a longer one in its attempt, whichever came first. It's then no evidence for a cross-reference either.
+- A failed spelling is evidence for each opened headword that's spelled like it. If there's none, but the search that worked was spelled like it, it's evidence for the first one opened.
+- The editors' list decides what's a headword. Opening an entry that isn't on it is no evidence for a cross-reference.
+- A search that failed, and then ended its attempt by working unchanged, isn't counted.
+- An attempt with no successful retry counts once, for its last whole failed search. That's unconfirmed if the rules match it with a headword, or if the attempt ended with results for a like spelling. Otherwise it's missing.
+- Missing spellings that match by the rules share a row, named for the commonest. A typo alone never joins rows.
+- A spelling that has a suggested cross-reference is left off the other two lists.
+- Ties in a list go to the row with more attempts, or for unconfirmed spellings more that gave up, and then by Unicode order.
+- A row shows at most five retries, from different visits, ten spellings and ten entries opened instead. No list shows a visit's id.
+- An attempt belongs to the UTC day of its first failed search, by the site's clock. One that's dated in the future is stored, and is listed when that day comes.
+- A change to the rules or the headwords applies to past searches too.
