@@ -114,3 +114,14 @@ test "evidence that's split between two headwords is shown as unconfirmed" {
         + `"opened_instead":[]}]`
   })
 }
+
+test "searches with absurd dates stay out of today's lists" {
+  with_server(() => {
+    search = searched("v1", 0, "waea", 0)
+    expect post_events(["0001", "2027", "9999"].map(year => search.replace("2027", year))).status()
+      == 200
+    expect editor().get("/missing-words").int_at("items.0.attempts") == 1
+    ever = editor().get("/missing-words?from=0001-01-01&to=9999-12-31")
+    expect ever.int_at("items.0.attempts") == 3
+  })
+}
