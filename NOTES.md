@@ -23,7 +23,7 @@
 - An event with the same visit, time and contents as another is a repeat. Different events with the same time keep the order in which they arrived.
 - A retry is a quick search in the same visit that respells, extends or shortens the word. The pause is measured from the search before, so a chain may last longer.
 - Opening an entry ends an attempt. It counts only if the latest search had results, however long ago that was, and only the first ten entries do.
-- A search is half typed if it's the beginning of a longer one in its attempt, whichever came first. It's then no evidence for a cross-reference either.
+- A search is half typed if it's the beginning of a longer one in its attempt, whichever came first. It's then no evidence for a cross-reference either. A beginning with a typo in it can't be told from a missing word, and is counted as one.
 - A failed spelling is evidence for each opened headword that's spelled like it. If there's none, but the search that worked was spelled like it, it's evidence for the first one opened.
 - The editors' list decides what's a headword. Opening an entry that isn't on it is no evidence for a cross-reference.
 - A search that failed, and then ended its attempt by working unchanged, isn't counted.
