@@ -24,7 +24,9 @@ pub fn visit(steps: Str) -> List<Event> {
   events
 }
 
-pub const headwords: List<Text> = ["kaka", "kākā", "keke", "kōrero", "roro", "tiki", "whānau"]
+pub const headwords: List<Text> = [
+  "kaka", "kākā", "keke", "kōrero", "marae", "roro", "tiki", "whakapapa", "whānau",
+]
 
 // Returns a State that has those headwords and these visits, which each begin on day 0.
 pub fn state_with(visits: [Str]) -> State {

@@ -39,6 +39,11 @@ test "a retry may lead to a headword that's spelled another way" {
   expect judged("famliy? family >whānau >keke") == "famliy>whānau"
 }
 
+test "a search with results is a respelling, even if its letters begin the one that failed" {
+  expect judged("tīkinaa? tīkina >tiki") == "tīkinaa>tiki"
+  expect judged("tīkinaa? tīkina") == "unconfirmed tīkinaa"
+}
+
 test "settling for part of a word leaves it missing" {
   expect judged("rorohiko? roro >roro") == "missing rorohiko"
   expect judged("rorohiko? rorohik >roro") == "missing rorohiko"
