@@ -18,7 +18,12 @@ pub fn judge(attempt: Attempt, dictionary: Dictionary, speller: Speller) -> Verd
   claim if result is :missing(word) | :unconfirmed(word) {
     (any search in attempt.searches { search.word == word and not search.has_results })
       and not dictionary.has(word.text)
-      and every search in attempt.searches { not word.is_beginning_of(search.word) }
+      and is_whole(word, attempt)
+  }
+
+  // Only a search that failed, and wasn't half typed, is evidence for a cross-reference.
+  claim if result is :corrected(found) {
+    every correction in found { failed_whole(correction.spelling, attempt) }
   }
 
   // No headword is taken for a misspelling, and only the very entry that was opened gets credit.
@@ -40,6 +45,22 @@ pub fn judge(attempt: Attempt, dictionary: Dictionary, speller: Speller) -> Verd
   is_familiar =
     not dictionary.matches(miss.word).is_empty() or was_respelled(miss.word, attempt, speller)
   if is_familiar { :unconfirmed(miss.word) } else { :missing(miss.word) }
+}
+
+// No longer search in the attempt begins with the word, either as stored or as the rules spell it.
+// This calls none of the code's comparisons, so that it can't share their mistakes.
+spec fn is_whole(word: Word, attempt: Attempt) -> Bool {
+  every other in attempt.searches {
+    not is_cut_short(word.text, other.word.text) and not is_cut_short(word.key, other.word.key)
+  }
+}
+
+spec fn is_cut_short(text: Str, longer: Str) -> Bool { longer.starts_with(text) and longer != text }
+
+spec fn failed_whole(spelling: Str, attempt: Attempt) -> Bool {
+  any search in attempt.searches {
+    search.word.text == spelling and not search.has_results and is_whole(search.word, attempt)
+  }
 }
 
 // A search that worked when it was simply repeated wasn't at fault.
