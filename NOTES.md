@@ -10,7 +10,7 @@
 ## What must always hold
 1. Two headwords that differ only by a macron are never merged. Neither is offered as a misspelling of the other, and evidence for one never counts for the other.
 2. A chain of retries counts as one attempt.
-3. The half-typed beginning of a longer search is never counted as a missing word.
+3. A half-typed search is never a missing word, an unconfirmed spelling or evidence for a cross-reference.
 4. A cross-reference is suggested only with evidence from several separate visits.
 5. We're never told to write a word that we already have, or to point to an entry that we don't have.
 6. A search that the service accepted is never lost, and sending it again never counts it twice.
@@ -23,7 +23,7 @@
 - An event with the same visit, time and contents as another is a repeat. Different events with the same time keep the order in which they arrived.
 - A retry is a quick search in the same visit that respells, extends or shortens the word. The pause is measured from the search before, so a chain may last longer.
 - Opening an entry ends an attempt. It counts only if the latest search had results, however long ago that was, and only the first ten entries do.
-- A search is half typed if it's the beginning of a longer one in its attempt, whichever came first. It's then no evidence for a cross-reference either. A beginning with a typo in it can't be told from a missing word, and is counted as one.
+- A search is half typed if it's the beginning of a longer one in its attempt, whichever came first. That goes by its letters as stored, or by the rules for macrons and doubled letters. Where those rules make the two the same, as with *kaaka* and *kaakaa*, the shorter is half typed if it failed, and a respelling if it had results.
 - A failed spelling is evidence for each opened headword that's spelled like it. If there's none, but the search that worked was spelled like it, it's evidence for the first one opened.
 - The editors' list decides what's a headword. Opening an entry that isn't on it is no evidence for a cross-reference.
 - A search that failed, and then ended its attempt by working unchanged, isn't counted.

@@ -7,6 +7,13 @@ const max_opened = 10
 
 pub data Search { at: Moment, word: Word, has_results: Bool }
 
+// A failed "kaaka" is taken for half of "kaakaa", although the rules match the two. If it had
+// results, it may be the respelling that worked.
+fn Search.is_half_of(self, longer: Word) -> Bool {
+  if @word.is_beginning_of(longer) { return true }
+  not @has_results and @word.text != longer.text and longer.text.starts_with(@word.text)
+}
+
 pub type Attempt {
   pub readonly searches: List<Search>,
   pub readonly opened: List<Text> = [],  // the headwords that were opened from the last search
@@ -25,8 +32,8 @@ pub fn Attempt.last_search(self) -> read Search { @searches[@searches.size - 1] 
 
 // The longer search may have come first, since a site that searches at each key also sees a word
 // being rubbed out.
-pub fn Attempt.is_half_typed(self, word: Word) -> Bool {
-  @searches.any(other => word.is_beginning_of(other.word))
+pub fn Attempt.is_half_typed(self, search: Search) -> Bool {
+  @searches.any(other => search.is_half_of(other.word))
 }
 
 // Returns whether the visitor still had nothing, and hadn't yet given up, at that time.
@@ -36,9 +43,7 @@ pub fn Attempt.is_open_at(self, at: Moment, window: Duration) -> Bool {
 
 fn Attempt.is_retried_by(self, word: Word, speller: Speller) -> Bool {
   // Starting a new attempt never leaves a beginning behind to be taken for a whole word.
-  claim if @last_search().word.is_beginning_of(word) {
-    result or @is_half_typed(@last_search().word)
-  }
+  claim if @last_search().is_half_of(word) { result or @is_half_typed(@last_search()) }
 
   if @aim.is_beginning_of(word) or word.is_beginning_of(@aim) { return true }
 

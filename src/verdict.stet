@@ -67,13 +67,13 @@ spec fn failed_whole(spelling: Str, attempt: Attempt) -> Bool {
 fn is_miss(search: Search, attempt: Attempt) -> Bool {
   last = attempt.last_search()
   worked_later = last.has_results and last.word.text == search.word.text
-  not search.has_results and not worked_later and not attempt.is_half_typed(search.word)
+  not search.has_results and not worked_later and not attempt.is_half_typed(search)
 }
 
 // Returns whether the attempt ended with results for another spelling of the whole word.
 fn was_respelled(word: Word, attempt: Attempt, speller: Speller) -> Bool {
   last = attempt.last_search()
-  last.has_results and speller.are_alike(word, last.word) and not attempt.is_half_typed(last.word)
+  last.has_results and speller.are_alike(word, last.word) and not attempt.is_half_typed(last)
 }
 
 fn find_corrections(
