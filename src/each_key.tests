@@ -49,3 +49,28 @@ test "a word that's typed and rubbed out is listed whole" {
 test "a beginning without its macrons is half typed too" {
   expect listed("pah? pāho? pah?") == ["missing pāho 3/3"]
 }
+
+test "a typo that's rubbed out and retyped is evidence, and isn't missing" {
+  (steps, found_by, searches) = each(
+    ("whskapapa? whskap? whs? wh wha whak whakap whakapapa >whakapapa", "whakapapa", 8),
+    ("whskapapa? wh wha whakap >whakapapa", "whakap", 4),
+  )
+  expect listed(steps) == ["whskapapa>whakapapa 3/3"]
+  row = cross_references.ranked(thrice(steps))[0]
+  expect row.gave_up == 0 and row.evidence.size == 3
+  expect row.evidence.all(retry => retry.found_by == found_by and retry.searches == searches)
+}
+
+test "a missing word that's retyped counts once, if the rules make that a quick retry" {
+  rubbed_out = "rirohiko? riroh? ri? r"
+  retyped = "ro roro roroh? rorohiko?"
+  both: List<Text> = ["missing rirohiko 3/3", "missing rorohiko 3/3"]
+  expect listed("{rubbed_out} {retyped}") == ["missing rorohiko 3/3"]
+  expect listed("{rubbed_out} {retyped}", Policy { typos: false }) == both
+  expect listed("{rubbed_out} +60 {retyped}") == ["missing rorohiko 3/3"]
+  expect listed("{rubbed_out} +61 {retyped}") == both
+}
+
+test "a word that's rubbed out for a different one is still missing" {
+  expect listed("rorohiko? roro r ru? run? runga?") == ["missing rorohiko 3/3", "missing runga 3/3"]
+}
