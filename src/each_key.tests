@@ -74,3 +74,64 @@ test "a missing word that's retyped counts once, if the rules make that a quick 
 test "a word that's rubbed out for a different one is still missing" {
   expect listed("rorohiko? roro r ru? run? runga?") == ["missing rorohiko 3/3", "missing runga 3/3"]
 }
+
+// What someone typed first, and the word that they were after.
+table Slip       | first: Str  | meant: Str  | is_headword: Bool {
+  changed_letter | "whskapapa" | "whakapapa" | true
+  dropped_letter | "wakapapa"  | "whakapapa" | true
+  added_letter   | "mwarae"    | "marae"     | true
+  swapped        | "hwānau"    | "whānau"    | true
+  wrong_vowel    | "kirero"    | "kōrero"    | true
+  missing_word   | "rirohiko"  | "rorohiko"  | false
+  doubled_letter | "kireruu"   | "kereruu"   | false
+  other_ending   | "pāhotanga" | "pāhowhina" | false
+}
+
+// A search for a beginning of either one, and the pause before it.
+type Pause = Int where 1 <= it <= 60
+data Keystroke { is_of_first: Bool, letters: u8, pause: Pause }
+
+fn beginning(word: Str, letters: u8) -> Text {
+  chars = word.char_list()
+  chars[..1 + letters % (chars.size - 1)].map(c => "{c}").join("")
+}
+
+test "however a word is rubbed out and retyped, that's one attempt" (
+  keys: List<Keystroke>,
+  last_pause: Pause,
+  opens_after: u8?,
+) {
+  for slip in Slip.all {
+    mark = if slip.is_headword { "" } else { "?" }
+    var steps = "{slip.first}?"
+    for key in keys {
+      steps.add(" +{key.pause} ")
+      if key.is_of_first {
+        steps.add("{beginning(slip.first, key.letters)}?")
+      } else {
+        steps.add("{beginning(slip.meant, key.letters)}{mark}")
+      }
+    }
+
+    steps.add(" +{last_pause}")
+    if slip.is_headword {
+      found_by = opens_after.map(letters => beginning(slip.meant, letters)) else slip.meant
+      expect listed("{steps} {found_by} >{slip.meant}") == ["{slip.first}>{slip.meant} 3/3"]
+    } else {
+      expect listed("{steps} {slip.meant}?") == ["missing {slip.meant} 3/3"]
+    }
+  }
+}
+
+test "every word that's given up for a different one is missing, even if they begin alike" {
+  words: List<Text> = ["kaute", "kouteka", "rorohiko", "rorohita", "rorotu", "runga"]
+  for first in words {
+    for second in words.filter(word => word != first) {
+      steps = typing(first) + typing(first).reversed() + typing(second)
+      expect listed(steps.join(" ")) == ["missing {first} 3/3", "missing {second} 3/3"].sorted()
+    }
+  }
+}
+
+// Returns a failed search for each key of a word that has no macrons.
+fn typing(word: Str) -> List<Text> { List.filled_by(word.size, last => "{word[..last + 1]}?") }
