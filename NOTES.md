@@ -1,27 +1,27 @@
 # Notes
 
 ## Open questions
-- **How many visits are "several"?** Three. Editors can raise that, and can't lower it.
-- **How quick is a quick retry?** Within 60 seconds of the search before. Editors can change that.
-- **Is every quick search a retry?** No, it has to look like the same word. Otherwise someone who gave up and looked up another word would hide a missing one.
-- **What about a failed spelling that matches a headword, but has too little evidence?** It could be a misspelling or a word of its own, as *kēkē* is beside *keke*. It goes on a third list, of unconfirmed spellings.
-- **How long should searches be kept?** The spec doesn't say, so none is removed.
+- **Has someone arrived at a like spelling if they type on past it, into a different word?** No, unless they then open the like entry. Someone who rubs out *kaute* and passes *koute* on the way to *kouteka* counts toward both words. But if the first search that leaves the old word is already like it, that's a plain retry. So *marai*, *mara*, *maram*, *maramataka* is one attempt, since it can't be told from a slip that was mended at once.
+- **When a word is retyped, does the pause before opening its entry count?** Yes. If it's over `retry_seconds`, the entry counts for the latest search, but doesn't join that to the one that was rubbed out.
 
 ## What must always hold
 1. Two headwords that differ only by a macron are never merged. Neither is offered as a misspelling of the other, and evidence for one never counts for the other.
-2. A chain of retries counts as one attempt.
+2. A chain of retries counts as one attempt, also when the visitor rubbed out letters to make the retry.
 3. A half-typed search is never a missing word, an unconfirmed spelling or evidence for a cross-reference.
 4. A cross-reference is suggested only with evidence from several separate visits.
 5. We're never told to write a word that we already have, or to point to an entry that we don't have.
 6. A search that the service accepted is never lost, and sending it again never counts it twice.
 7. Only editors can see what people searched for, or change the headwords and the rules.
+8. Someone who gives up on a missing word and types a different one still counts toward the first.
 
 ## Other rules
 - Queries and headwords are stored in lower case, with their spacing tidied and invisible characters removed. So entries that differ only by case are one headword.
 - Two dots over a vowel are compared as a macron.
 - An ending comes off only if it leaves at least three letters, and the last is a vowel.
+- No search is ever removed.
 - An event with the same visit, time and contents as another is a repeat. Different events with the same time keep the order in which they arrived.
 - A retry is a quick search in the same visit that respells, extends or shortens the word. The pause is measured from the search before, so a chain may last longer.
+- Rubbing out a search and typing on is a retry if it arrives at a search, or opens an entry, that's spelled like the whole of the first. Each search in between has to repeat or begin one of the two, with no pause over `retry_seconds` and no entry opened on the way.
 - Opening an entry ends an attempt. It counts only if the latest search had results, however long ago that was, and only the first ten entries do.
 - A search is half typed if it's the beginning of a longer one in its attempt, whichever came first. That goes by its letters as stored, or by the rules for macrons and doubled letters. Where those rules make the two the same, as with *kaaka* and *kaakaa*, the shorter is half typed if it failed, and a respelling if it had results.
 - A failed spelling is evidence for each opened headword that's spelled like it. If there's none, but the search that worked was spelled like it, it's evidence for the first one opened.

@@ -1,5 +1,6 @@
 // Links a visit's searches into attempts to find one word.
 import ./event { Event }
+import ./retyping
 import ./spelling { Speller, Word }
 
 // Someone who opens more entries than this from one search is browsing.
@@ -69,16 +70,24 @@ pub fn link(events: [Event], speller: Speller, window: Duration) -> List<Attempt
   claim result.sum(attempt => attempt.searches.size)
     == events.count(event => event.action is :searched(_, _))
 
+  words = events.map(event => speller.word(event.action.spelling()))
   var attempts = List<Attempt>()
-  for event in events {
+  var retyped_until = 0  // The events up to this one are already known to be part of a retry.
+  for index, event in events {
     latest = attempts.size - 1
     match event.action {
-      :searched(query, results) => {
-        search = Search { at: event.at, word: speller.word(query), has_results: results > 0 }
+      :searched(_, results) => {
+        search = Search { at: event.at, word: words[index], has_results: results > 0 }
         is_retry = latest >= 0
           and attempts[latest].is_open_at(search.at, window)
-          and attempts[latest].is_retried_by(search.word, speller)
+          and (index <= retyped_until or attempts[latest].is_retried_by(search.word, speller))
         if is_retry { attempts[latest].add_retry(search) } else { attempts.push(Attempt(search)) }
+
+        // What's left of a word that's being rubbed out resembles too many others to be followed.
+        if attempts[attempts.size - 1].aim.text == words[index].text {
+          count = retyping.count_events(events[index..], words[index..], speller, window)
+          retyped_until = max(retyped_until, index + count)
+        }
       }
       :opened(headword) => if latest >= 0 { attempts[latest].add_opened(headword) }
     }

@@ -39,6 +39,36 @@ test "typing a word and rubbing it out are one attempt, and the next word is ano
   expect linked("whakapapa? whaka whakat") == "whakapapa whaka | whakat"
 }
 
+test "a word can be retyped more than once, even with the same slip" {
+  expect linked("rirohiko? r ru rurohiko? r ro rorohiko?") == "rirohiko r ru rurohiko r ro rorohiko"
+  expect linked("rirohiko? r ro rirohiko? r ro rorohiko?") == "rirohiko r ro rirohiko r ro rorohiko"
+}
+
+test "retyping takes in neither the word before nor the one after" {
+  expect linked("runga? r rirohiko? r ro rorohiko? r ra rangi")
+    == "runga r | rirohiko r ro rorohiko r | ra rangi"
+}
+
+test "another word, an entry or a pause on the way ends the first attempt" {
+  expect linked("whskapapa? whe wha whakapapa") == "whskapapa | whe | wha whakapapa"
+  expect linked("whskapapa? whe >whakapapa") == "whskapapa | whe >whakapapa"
+  expect linked("whskapapa? wha >whare whakapapa") == "whskapapa | wha >whare | whakapapa"
+  expect linked("whskapapa? wha >whare >whakapapa") == "whskapapa | wha >whare >whakapapa"
+  expect linked("whskapapa? wha +61 >whakapapa") == "whskapapa | wha >whakapapa"
+  expect linked("whskapapa? wha +60 >whakapapa") == "whskapapa wha >whakapapa"
+}
+
+test "an entry that no search found neither interrupts retyping nor completes it" {
+  expect linked("whskapapa? wha? >whare whakapapa") == "whskapapa wha whakapapa"
+  expect linked("whskapapa? wha? >whakapapa") == "whskapapa | wha"
+}
+
+test "typing past a like spelling is a retry, unless it makes a different word" {
+  expect linked("kaute? ko koute? koutetia?") == "kaute ko koute koutetia"
+  expect linked("kaute? ko koute? kouteka?") == "kaute | ko koute kouteka"
+  expect linked("kaute? ko koute kouteka? koute >koute") == "kaute ko koute kouteka koute >koute"
+}
+
 test "only the first ten entries that are opened count" {
   ten = "kai >a >e >h >i >k >m >n >o >p >r"
   expect linked("{ten} >t") == ten

@@ -10,11 +10,12 @@ const min_letters_for_typo = 5
 
 // A spelling, ready to be compared. Only `text` says which word it is: distinct headwords can have
 // the same `key`.
-pub data Word {
-  text: Text,
-  key: Text,          // the text after the rules for macrons and doubled letters
-  forms: List<Text>,  // the key, and each stem that's left when one ending is taken off it
+pub type Word {
+  pub readonly text: Text,
+  pub readonly key: Text,          // the text after the rules for macrons and doubled letters
+  pub readonly forms: List<Text>,  // the key, and each stem that's left when one ending comes off
 }
+  claim @forms.has(@key)
 
 pub type Speller { macrons: Bool, doubled_letters: Bool, typos: Bool, endings: List<Text> = [] }
 
@@ -86,10 +87,15 @@ fn is_stem(text: Str) -> Bool {
 // Returns whether the two differ only in macrons, doubled letters and endings.
 pub fn Word.matches(self, other: Word) -> Bool { @forms.any(form => other.forms.has(form)) }
 
+// Returns whether `start` is all or the first part of this, as stored or as the rules spell them.
+pub fn Word.starts_with(self, start: Word) -> Bool {
+  @key.starts_with(start.key) or @text.starts_with(start.text)
+}
+
 // Returns whether this could be `longer` half typed. "pa" isn't a beginning of "paa" while the
 // rules make them two spellings of one whole word.
 pub fn Word.is_beginning_of(self, longer: Word) -> Bool {
-  @key != longer.key and (longer.key.starts_with(@key) or longer.text.starts_with(@text))
+  @key != longer.key and longer.starts_with(self)
 }
 
 // Returns whether someone who typed one and then the other was probably after the same word.
