@@ -1,3 +1,4 @@
+import ./missing_words
 import ./shorthand { survey_of }
 
 fn listed(visits: [Str]) -> List<Text> {
@@ -13,4 +14,22 @@ test "a spelling is unconfirmed until it has a cross-reference" {
   retry = "whanau? whānau >whānau"
   expect listed(["whanau? +61 " + retry, retry]) == ["whanau 2"]
   expect listed(["whanau? +61 " + retry, retry, retry]).is_empty()
+}
+
+test "a row counts those who gave up, though they also count toward a missing word" {
+  found = "marai? marae >marae"
+  survey = survey_of([found, found, "marai?", "marai?", "marai?", "marai?", "marai? roro >roro"])
+  expect ranked(survey) == [
+    Unconfirmed {
+      spelling: "marai",
+      visits: 7,
+      gave_up: 5,
+      matches: [],
+      led_to: [Lead { headword: "marae", visits: 2 }],
+      opened_instead: [Count { text: "roro", attempts: 1 }],
+    },
+  ]
+  missing = missing_words.ranked(survey)
+  expect missing.map(row => "{row.word} {row.visits}/{row.attempts}") == ["marai 5/5"]
+  expect cross_references.ranked(survey).is_empty()
 }
