@@ -77,3 +77,38 @@ test "no run of searches merges headwords, or lists a beginning as missing" (
     expect not headwords.has(spelling.text) and spelling.attempts <= 3 * whole_failures
   }
 }
+
+// Each way that an attempt at a typo of "marae" can end.
+table Sequel | steps: Str         | is_familiar: Bool {
+  stops      | ""                 | false
+  turns_away | "roro >roro"       | false
+  sees_it    | "marae"            | true
+  passes_it  | "marae roro >roro" | true
+  opens_it   | "marae >marae"     | true
+}
+
+test "a spelling's row accounts for every attempt at it, however each ended" (
+  told: List<(Visitor, Sequel)>,
+) {
+  // The rules match "mārai" with "marai", but it's another spelling.
+  var visits = List.filled(4, copy "mārai?")
+  for (visitor, sequel) in told { visits[Int(visitor)].add(" +61 marai? {sequel.steps}") }
+  survey = survey_of(visits.map(steps => steps[..]))
+
+  visitors = Visitor.all.count(visitor => told.any(pair => pair.0 == visitor))
+  finders = Visitor.all.count(visitor => told.has((visitor, :opens_it)))
+  gave_up = told.count(pair => pair.1 is not :opens_it)
+  opened_another = told.count(pair => pair.1 is :turns_away | :passes_it)
+
+  rows = unconfirmed.ranked(survey).map(row => {
+    (row.visits, row.gave_up, row.opened_instead.sum(count => count.attempts))
+  })
+
+  if finders >= 3 {
+    expect rows.is_empty() and cross_references.ranked(survey).map(row => row.gave_up) == [gave_up]
+  } else if told.any(pair => pair.1.is_familiar) {
+    expect rows == [(visitors, gave_up, opened_another)]
+  } else {
+    expect rows.is_empty()
+  }
+}
