@@ -28,6 +28,7 @@
 - The editors' list decides what's a headword. Opening an entry that isn't on it is no evidence for a cross-reference.
 - A search that failed, and then ended its attempt by working unchanged, isn't counted.
 - An attempt with no successful retry counts once, for its last whole failed search. That's unconfirmed if the rules match it with a headword, or if the attempt ended with results for a like spelling. Otherwise it's missing.
+- An unconfirmed spelling's `visits`, `gave_up` and `opened_instead` also cover the attempts at that very spelling that were judged missing. Those stay on the missing words too, and never make an unconfirmed row by themselves.
 - Missing spellings that match by the rules share a row, named for the commonest. A typo alone never joins rows.
 - A spelling that has a suggested cross-reference is left off the other two lists.
 - Ties in a list go to the row with more attempts, or for unconfirmed spellings more that gave up, and then by Unicode order.

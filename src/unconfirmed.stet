@@ -27,6 +27,11 @@ pub fn ranked(survey: Survey) -> List<Unconfirmed> {
     by_spelling.get_or_insert(retry.correction.spelling, Sightings {}).retries.push(retry)
   }
 
+  // A typo is judged missing for those who never mended it, but they still gave up on it.
+  for miss in survey.missing {
+    if edit by_spelling.get(miss.word.text) is some(sightings) { sightings.misses.push(miss) }
+  }
+
   suggested = cross_references.suggested_spellings(survey)
   by_spelling.retain((spelling, _) => not suggested.has(spelling))
   var rows = by_spelling.map((spelling, sightings) => sightings.summarize(spelling, survey))
