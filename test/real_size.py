@@ -128,7 +128,25 @@ def check_largest_requests():
     assert (suggested["total"], unconfirmed["total"]) == (0, 45)
 
 
+def check_longest_retyping():
+    """Full visits of the longest searches, which linking has to look ahead through."""
+    def post_visit(visit, queries):
+        post_events(event("search", visit, second, query=query, results=0)
+                    for second, query in enumerate(queries))
+
+    typo, word = "ri" + "kapu" * 49 + "ko", "ro" + "kapu" * 49 + "ko"
+    beginnings = [text[:size] for text in (typo, word) for size in range(1, 200)]
+    post_visit("retypes", [typo, *itertools.islice(itertools.cycle(beginnings), 4998), word])
+    post_visit("wavers", [typo, word] * 2500)
+
+    missing, suggested, unconfirmed = read_lists()
+    assert [(row["word"], row["attempts"]) for row in missing["items"]] == [(word, 2)]
+    assert (suggested["total"], unconfirmed["total"]) == (0, 0)
+
+
 with server("busy"):
     check_busy_site()
 with server("largest"):
     check_largest_requests()
+with server("retyping"):
+    check_longest_retyping()
