@@ -4,7 +4,7 @@ import json { Json }
 import server/http { Request, Response, SignedIn }
 import server/verbs { Verbs }
 import ./event { Event }
-import ./state { VisitIsFull, database }
+import ./state { State, VisitIsFull, database }
 import ./typed { Typed, normalize }
 
 pub fn add_routes(edit router: http.Router<Text>) { router.write("POST /events", record) }
@@ -34,12 +34,24 @@ data Receipt is Json { recorded: Int, repeated: Int }
 // A batch is saved whole or not at all.
 fn record(caller: SignedIn<Text>, request: Request, batch: Batch) -> Response {
   events = request.compute(() => batch.events.map(sent => sent.visit_and_event()))
-  database.write(request, caller, (state, _) => {
-    recorded = state.record(events) catch VisitIsFull { event_index } {
-      full = error.conflict("its visit has too many events", code: "visit_full")
-      fail error.with_field(full, "events[{event_index}]")
-    }
+  database.write(request, caller, (state, _) => http.json_of(200, accept(edit state, events)))
+}
 
-    http.json_of(200, Receipt { recorded, repeated: events.size - recorded })
-  })
+fn accept(edit state: State, events: [(Text, Event)]) -> Receipt {
+  // The site only gets a receipt for events that are all stored.
+  claim if succeeds {
+    every (visit, event) in events { state.has_event(visit, event) }
+  }
+
+  claim if succeeds {
+    result.recorded == (old state).count_new(events)
+      and result.recorded + result.repeated == events.size
+  }
+
+  recorded = state.record(events) catch VisitIsFull { event_index } {
+    full = error.conflict("its visit has too many events", code: "visit_full")
+    fail error.with_field(full, "events[{event_index}]")
+  }
+
+  Receipt { recorded, repeated: events.size - recorded }
 }

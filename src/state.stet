@@ -40,6 +40,11 @@ pub State is saved_state.Stored {
     only_added = events.all_old_rows(before.events, _ => false)
     kept_events = tx.keeps_rule("a stored event is never changed or removed", only_added)
     proved require kept_events
+
+    // No route stores an event twice.
+    if not tx.skips_proof {
+      proved require if before.has_no_repeats() { after.has_no_repeats() }
+    }
   }
 }
 
@@ -51,35 +56,106 @@ pub data VisitIsFull { event_index: Int }
 pub fn State.record(edit self, batch: [(Text, Event)]) -> Int {
   claim @keeps_events_of(old self)
 
+  // Every event of an accepted batch is stored, none twice, and nothing else is.
+  claim if succeeds { @holds_just(batch, old self) }
+  claim if (old self).has_no_repeats() { @has_no_repeats() }
+
+  // The count is of those that weren't stored before, or sent earlier in the batch.
+  claim if succeeds { result == (old self).count_new(batch) }
+
+  // A batch is refused only for a new event whose visit is full.
+  claim if fails VisitIsFull { event_index } {
+    0 <= event_index < batch.size
+      and (old self).is_new(batch, event_index)
+      and @events.count_in(:under(batch[event_index].0)) >= 5000
+  }
+
   // This saves reading the same rows for each event, if a visit has many at one time.
   var known = Map<(Text, Moment), Set<Action>>()
   var recorded = 0
   for event_index, (visit, event) in batch {
     invariant @keeps_events_of(old self)
+    invariant @holds_just(batch[..event_index], old self)
+    invariant if (old self).has_no_repeats() { @has_no_repeats() }
+    invariant recorded == range_list(0, event_index).count(i => (old self).is_new(batch, i))
+    invariant every instant, actions in known { @has_actions(instant, actions) }
 
     instant: (Text, Moment) = (visit, event.at)
-    edit actions =
-      known.get_or_insert_by(instant, () => Set.of(@events.all().under(instant).values()))
+    edit actions = known.get_or_insert_by(instant, () => @actions_at(instant))
+    prove actions.has(event.action) == @has_event(visit, event)
+    prove actions.has(event.action) != (old self).is_new(batch, event_index)
     if not actions.add(event.action) { continue }
 
     arrival = @events.count_under(visit)
     if arrival >= max_events_per_visit { fail VisitIsFull { event_index } }
-    @events.insert((visit, event.at, arrival), event.action)
+    @add_event(visit, event, arrival)
     recorded += 1
   }
 
   recorded
 }
 
-spec fn State.keeps_events_of(self, earlier: State) -> Bool {
-  every key: EventKey {
-    if earlier.events.row(key) is some(action) { @events.row(key) == action }
+fn State.actions_at(self, instant: (Text, Moment)) -> Set<Action> {
+  claim @has_actions(instant, result)
+
+  actions = @events.all().under(instant).values()
+  prove every action in actions {
+    any key: EventKey {
+      key.0 == instant.0 and key.1 == instant.1 and @events.row(key) == action
+    }
   }
+
+  prove every key: EventKey {
+    if key.0 == instant.0 and key.1 == instant.1 and @events.row(key) is some(action) {
+      actions.has(action) and @has_event(instant.0, Event { at: instant.1, action })
+    }
+  }
+
+  prove every action in actions { @has_event(instant.0, Event { at: instant.1, action }) }
+  Set.of(actions)
+}
+
+fn State.add_event(edit self, visit: Text, event: Event, arrival: Int) {
+  claim @keeps_events_of(old self)
+  claim every other_visit: Text {
+    every other: Event {
+      @has_event(other_visit, other)
+        == ((old self).has_event(other_visit, other) or (other_visit == visit and other == event))
+    }
+  }
+
+  claim if (old self).has_no_repeats() and not (old self).has_event(visit, event) {
+    @has_no_repeats()
+  }
+
+  @events.insert((visit, event.at, arrival), event.action)
+  prove @events.row((visit, event.at, arrival)) == event.action
 }
 
 // Returns a visit's events in the order that they happened.
 pub fn State.events_of(self, visit: Str) -> List<Event> {
-  @events.all().under(visit).map(row => Event { at: row.key().1, action: row.value() })
+  claim every event: Event { result.has(event) == @has_event(visit, event) }
+
+  rows = @events.all().under(visit).to_list()
+  events = rows.map(((key, action)) => Event { at: key.1, action })
+  prove every (key, action) in rows { key.0 == visit and @events.row(key) == action }
+  prove every (key, action) in rows { @has_event(visit, Event { at: key.1, action }) }
+  prove every event in events { @has_event(visit, event) }
+  prove every key: EventKey {
+    if key.0 == visit and @events.row(key) is not none { rows.map(row => row.0).has(key) }
+  }
+
+  prove every key: EventKey {
+    if key.0 == visit and @events.row(key) is some(action) { rows.has((key, action)) }
+  }
+
+  prove every key: EventKey {
+    if key.0 == visit and @events.row(key) is some(action) {
+      events.has(Event { at: key.1, action })
+    }
+  }
+
+  events
 }
 
 pub fn State.visits_with_failures(self, period: Period) -> List<Text> {
@@ -89,4 +165,54 @@ pub fn State.visits_with_failures(self, period: Period) -> List<Text> {
   }
 
   visits.keys().sorted()
+}
+
+// The terms that the claims use.
+
+pub spec fn State.has_event(self, visit: Text, event: Event) -> Bool {
+  opaque
+  any arrival: Int { @events.row((visit, event.at, arrival)) == event.action }
+}
+
+// No two rows have the same visit, time and action.
+spec fn State.has_no_repeats(self) -> Bool {
+  opaque
+  every key: EventKey {
+    every arrival: Int {
+      if @events.row(key) is some(action) and @events.row((key.0, key.1, arrival)) == action {
+        arrival == key.2
+      }
+    }
+  }
+}
+
+pub proof fn new_state_has_no_repeats() { claim State {}.has_no_repeats() }
+
+spec fn State.keeps_events_of(self, earlier: State) -> Bool {
+  every key: EventKey {
+    if earlier.events.row(key) is some(action) { @events.row(key) == action }
+  }
+}
+
+spec fn State.holds_just(self, batch: [(Text, Event)], earlier: State) -> Bool {
+  every visit: Text {
+    every event: Event {
+      @has_event(visit, event) == (earlier.has_event(visit, event) or batch.has((visit, event)))
+    }
+  }
+}
+
+spec fn State.has_actions(self, instant: (Text, Moment), actions: Set<Action>) -> Bool {
+  every event: Event {
+    if event.at == instant.1 { actions.has(event.action) == @has_event(instant.0, event) }
+  }
+}
+
+// The event at `index` isn't stored, and doesn't come earlier in its batch.
+spec fn State.is_new(self, batch: [(Text, Event)], index: Int) -> Bool {
+  batch.get(index) is some(sent) and not @has_event(sent.0, sent.1) and not batch[..index].has(sent)
+}
+
+pub spec fn State.count_new(self, batch: [(Text, Event)]) -> Int {
+  range_list(0, batch.size).count(index => @is_new(batch, index))
 }

@@ -1,3 +1,5 @@
+import ./shorthand { day }
+
 fn miss(second: Int, query: Str) -> Event {
   Event { at: Moment.from_seconds(second), action: :searched(query, 0) }
 }
@@ -10,6 +12,53 @@ test "a visit's events are in order of time, and then of arrival" {
 
   expect state.record([("v10", miss(1, "tahi"))]) == 1
   expect state.events_of("v1") == [miss(1, "tahi"), miss(1, "rua"), miss(9, "toru")]
+}
+
+// One id begins the other, and the times are at the edges of a day and a microsecond apart.
+table Visit | id: Str {
+  short     | "v1"
+  long      | "v10"
+}
+
+table Time       | offset: Duration {
+  day_before     | 0s - 1us
+  midnight       | 0s
+  after_midnight | 1us
+  end_of_day     | 24h - 1us
+  day_after      | 24h
+}
+
+type Deed = failed_search | same_with_results | other_failed_search | opened_entry
+
+table action_of(deed: Deed) -> Action {
+  :failed_search       => :searched("kaka", 0)
+  :same_with_results   => :searched("kaka", 1)
+  :other_failed_search => :searched("kākā", 0)
+  :opened_entry        => :opened("kaka")
+}
+
+// No proof covers the order of a visit's events, or the index that finds a period's visits.
+test "the stored events agree with a plain list" (batches: List<List<(Visit, Time, Deed)>>) {
+  var state = State {}, model = List<(Text, Event)>()
+  for sent in batches {
+    batch = sent.map(((visit, time, deed)) => {
+      (copy visit.id, Event { at: Moment.epoch() + time.offset, action: action_of(deed) })
+    })
+
+    size_before = model.size
+    for pair in batch { model.push_unique(pair) }
+    expect state.record(batch) == model.size - size_before
+  }
+
+  var with_failures = List<Text>()
+  for visit in Visit.all {
+    events = model.filter(pair => pair.0 == visit.id).map(pair => copy pair.1)
+    expect state.events_of(visit.id) == events.sorted_by(event => event.at)
+    failures = events.filter(event => event.action is :searched(_, 0))
+    if failures.any(event => 0s <= event.at - Moment.epoch() < 24h) { with_failures.push(visit.id) }
+  }
+
+  expect state.visits_with_failures(day(0)) == with_failures
 }
 
 test "a full visit refuses new events, and still recognizes repeats" {
