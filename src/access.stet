@@ -19,6 +19,14 @@ pub fn Tokens.from_env() -> Tokens {
 
 // Sites come first, so a token that's on both lists by mistake gets the lesser role.
 pub fn Tokens.sign_in(self, request: http.SignInRequest) -> auth.SignIn<Text> {
+  // Only an editor's token gives an editor's role, and only a listed token signs anyone in.
+  claim if result is :known(caller) {
+    any auth.verify_token(given, list) returned some(_) {
+      given == request.bearer()
+        and identical(list, if caller.role >= editor_role { @editors } else { @sites })
+    }
+  }
+
   if auth.verify_token(request.bearer(), @sites) is some(site) {
     return auth.by_proof(site, site_role)
   }

@@ -1,4 +1,6 @@
 // The route by which the dictionary's site says what its visitors did.
+part privacy
+
 import error
 import json { Json }
 import server/http { Request, Response, SignedIn }

@@ -16,6 +16,13 @@ import ./policy_routes
 import ./state { database }
 
 fn add_routes(edit router: http.Router<Text>) {
+  // Every route is for editors alone, but for the site's and the health check.
+  claim before http.Router.adds(_, route, _) {
+    route.entry is :staff
+      or (route.text == "POST /events" and route.entry is :credential)
+      or route.text == "GET /healthz"
+  }
+
   event_routes.add_routes(edit router)
   headwords.add_routes(edit router)
   list_routes.add_routes(edit router)

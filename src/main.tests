@@ -1,5 +1,7 @@
+import server/access_test { Customer }
 import server/scenarios { TestClient, anonymous }
-import ./scene { site, with_server }
+import server/two_worlds
+import ./scene { add_headwords, editor, opened, post_events, searched, site, with_server }
 
 with scenarios
 
@@ -19,5 +21,52 @@ test "only editors can use the editors' routes" {
     expect_editors_routes_refuse(anonymous(), 401)
     expect_editors_routes_refuse(anonymous().with_header("authorization", "Bearer a-guess"), 401)
     expect_editors_routes_refuse(site(), 403)
+  })
+}
+
+// Gives each of the editors' lists a row.
+fn post_traffic(name: Str) {
+  add_headwords(["whānau", name])
+  for visit in ["{name}1", "{name}2", "{name}3"] {
+    events = [
+      searched(visit, 0, "whanau", 0),
+      searched(visit, 1, "whānau", 1),
+      opened(visit, 2, "whānau"),
+      searched(visit, 3, "rorohiko", 0),
+      searched(visit, 4, "whaanau", 0),
+    ]
+    expect post_events(events).status() == 200
+  }
+}
+
+// This test and the next find the routes for themselves, so they cover any that's added later.
+test "the site is refused by every route but its own" {
+  set_time_limit(5m)
+  access_test.run(with_server, set_up, [:shared("/*")])
+}
+
+fn set_up(name: Str) -> Customer {
+  post_traffic(name)
+  Customer { people: [editor(), site()], refused: [(site(), "/* except /events /healthz")] }
+}
+
+// The site is meant to learn that an event is a repeat, so it isn't made to resend the secret one.
+// It sends events that differ from that in just one way.
+test "neither the site nor a stranger can tell what was searched for" {
+  set_time_limit(5m)
+  two_worlds.run(with_server, except: ["POST /events"], scene: worlds => {
+    post_traffic("kea")
+    _ = worlds.secretly(owner: editor(), outsiders: [site(), anonymous()], () => post_events([
+      searched("secret", 0, "waea", 0),
+    ]))
+
+    for guess in [
+      searched("another", 0, "waea", 0),
+      searched("secret", 1, "waea", 0),
+      searched("secret", 0, "pāho", 0),
+      searched("secret", 0, "waea", 1),
+    ] {
+      expect post_events([guess]).status() == 200
+    }
   })
 }

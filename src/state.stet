@@ -2,6 +2,7 @@
 // a new headword, a changed rule or a late event applies to the whole history at once.
 import server/saved_state { Tx }
 import server/store
+import ./access { editor_role }
 import ./event { Action, Event }
 import ./period { Period }
 import ./policy { Policy }
@@ -35,7 +36,15 @@ pub const database = saved_state.Database<State>.new()
 
 pub State is saved_state.Stored {
   fn rules(before: State, after: State, edit tx: Tx) {
-    State { events, headwords: _, policy: _ } = after
+    State { events, headwords, policy } = after
+
+    same_dictionary =
+      headwords.all_changes(before.headwords, (_, _, _) => false) and policy == before.policy
+    by_editor = tx.keeps_rule(
+      "only an editor changes the headwords or the rules",
+      same_dictionary or tx.role >= editor_role,
+    )
+    proved require by_editor
 
     only_added = events.all_old_rows(before.events, _ => false)
     kept_events = tx.keeps_rule("a stored event is never changed or removed", only_added)
@@ -63,11 +72,10 @@ pub fn State.record(edit self, batch: [(Text, Event)]) -> Int {
   // The count is of those that weren't stored before, or sent earlier in the batch.
   claim if succeeds { result == (old self).count_new(batch) }
 
-  // A batch is refused only for a new event whose visit is full.
+  // A batch is refused just if an event would overfill its visit, and the first of those is named.
+  claim if succeeds { (old self).has_room_for(batch, batch.size) }
   claim if fails VisitIsFull { event_index } {
-    0 <= event_index < batch.size
-      and (old self).is_new(batch, event_index)
-      and @events.count_in(:under(batch[event_index].0)) >= 5000
+    (old self).has_room_for(batch, event_index) and (old self).overfills(batch, event_index)
   }
 
   // This saves reading the same rows for each event, if a visit has many at one time.
@@ -78,6 +86,11 @@ pub fn State.record(edit self, batch: [(Text, Event)]) -> Int {
     invariant @holds_just(batch[..event_index], old self)
     invariant if (old self).has_no_repeats() { @has_no_repeats() }
     invariant recorded == range_list(0, event_index).count(i => (old self).is_new(batch, i))
+    invariant (old self).has_room_for(batch, event_index)
+    invariant every id: Text {
+      @visit_size(id) == (old self).size_after(id, batch, event_index)
+    }
+
     invariant every instant, actions in known { @has_actions(instant, actions) }
 
     instant: (Text, Moment) = (visit, event.at)
@@ -122,6 +135,10 @@ fn State.add_event(edit self, visit: Text, event: Event, arrival: Int) {
       @has_event(other_visit, other)
         == ((old self).has_event(other_visit, other) or (other_visit == visit and other == event))
     }
+  }
+
+  claim every id: Text {
+    @visit_size(id) == (old self).visit_size(id) + if id == visit { 1 } else { 0 }
   }
 
   claim if (old self).has_no_repeats() and not (old self).has_event(visit, event) {
@@ -209,10 +226,26 @@ spec fn State.has_actions(self, instant: (Text, Moment), actions: Set<Action>) -
 }
 
 // The event at `index` isn't stored, and doesn't come earlier in its batch.
-spec fn State.is_new(self, batch: [(Text, Event)], index: Int) -> Bool {
+pub spec fn State.is_new(self, batch: [(Text, Event)], index: Int) -> Bool {
   batch.get(index) is some(sent) and not @has_event(sent.0, sent.1) and not batch[..index].has(sent)
 }
 
 pub spec fn State.count_new(self, batch: [(Text, Event)]) -> Int {
   range_list(0, batch.size).count(index => @is_new(batch, index))
+}
+
+pub spec fn State.visit_size(self, visit: Text) -> Int { @events.count_in(:under(visit)) }
+
+// How many events a visit has, once the new ones among a batch's first `count` are stored.
+pub spec fn State.size_after(self, visit: Text, batch: [(Text, Event)], count: Int) -> Int {
+  @visit_size(visit)
+    + range_list(0, count).count(index => @is_new(batch, index) and batch.get(index)?.0 == visit)
+}
+
+pub spec fn State.overfills(self, batch: [(Text, Event)], index: Int) -> Bool {
+  @is_new(batch, index) and @size_after(batch[index].0, batch, index) >= 5000
+}
+
+spec fn State.has_room_for(self, batch: [(Text, Event)], count: Int) -> Bool {
+  every index in 0..count { not @overfills(batch, index) }
 }

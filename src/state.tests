@@ -79,3 +79,15 @@ test "the rules refuse a change that loses an event" {
   saved_state.run_rules(before, after, edit tx)
   expect tx.broken_rule is not none
 }
+
+test "the rules refuse a change to the dictionary that isn't an editor's" {
+  var after = State {}, tx = saved_state.fake_tx("site", Moment.epoch())
+  if each(true, false) {
+    after.policy.typos = false
+  } else {
+    after.headwords.insert("kai", Headword { added_at: Moment.epoch() })
+  }
+
+  saved_state.run_rules(State {}, after, edit tx)
+  expect tx.broken_rule is not none
+}
