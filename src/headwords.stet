@@ -4,7 +4,7 @@ import json { Json }
 import server/http { Request, Response }
 import server/verbs { Verbs }
 import ./access { Editor }
-import ./state { Headword, database }
+import ./state { database }
 import ./typed { Typed, normalize }
 
 pub fn add_routes(edit router: http.Router<Text>) {
@@ -33,23 +33,15 @@ data Added is Json { added: Int, total: Int }
 fn add(editor: Editor, request: Request, new: NewHeadwords) -> Response {
   spellings = request.compute(() => new.headwords.map(headword => normalize(headword)))
   database.write(request, editor, (state, tx) => {
-    size_before = state.headwords.size()
-    for spelling in spellings {
-      if not state.headwords.has(spelling) {
-        state.headwords.insert(spelling, Headword { added_at: tx.now })
-      }
-    }
-
-    total = state.headwords.size()
-    http.json_of(200, Added { added: total - size_before, total })
+    added = state.add_headwords(spellings, tx.now)
+    http.json_of(200, Added { added, total: state.headwords.size() })
   })
 }
 
 fn remove(editor: Editor, request: Request, headword: http.WithSlashes) -> Response {
   spelling = normalize(headword.text)
   database.write(request, editor, (state, _) => {
-    if not state.headwords.has(spelling) { fail error.not_found() }
-    state.headwords.remove(spelling)
+    if not state.remove_headword(spelling) { fail error.not_found() }
     http.empty(204)
   })
 }

@@ -2,7 +2,7 @@
 import time { Date }
 import ./event { Event }
 import ./period { Period }
-import ./state { Headword, State }
+import ./state { State }
 import ./survey { Survey }
 
 // In "kaka? kākā >kākā +90 kea?", a search fails, one has results, an entry is opened, 90 seconds
@@ -31,10 +31,7 @@ pub const headwords: List<Text> = [
 // Returns a State that has those headwords and these visits, which each begin on day 0.
 pub fn state_with(visits: [Str]) -> State {
   var state = State()
-  for headword in headwords {
-    state.headwords.put(headword, Headword { added_at: Moment.epoch() })
-  }
-
+  _ = state.add_headwords(headwords, Moment.epoch())
   for number, steps in visits {
     _ = state.record(visit(steps).map(event => ("v{number}", copy event)))
   }

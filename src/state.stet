@@ -57,6 +57,34 @@ pub State is saved_state.Stored {
   }
 }
 
+// Returns how many of them were new.
+pub fn State.add_headwords(edit self, spellings: [Text], now: Moment) -> Int {
+  // Each is stored exactly as it's spelled, however like another it is.
+  claim every text: Text {
+    @has_headword(text) == ((old self).has_headword(text) or spellings.has(text))
+  }
+
+  size_before = @headwords.size()
+  for spelling in spellings {
+    if not @headwords.has(spelling) { @headwords.insert(spelling, Headword { added_at: now }) }
+  }
+
+  @headwords.size() - size_before
+}
+
+// Returns false if there's no such headword.
+pub fn State.remove_headword(edit self, spelling: Str) -> Bool {
+  // Only that very spelling is removed.
+  claim result == (old self).has_headword(spelling)
+  claim every text: Text {
+    @has_headword(text) == ((old self).has_headword(text) and text != spelling)
+  }
+
+  if not @headwords.has(spelling) { return false }
+  @headwords.remove(spelling)
+  true
+}
+
 const max_events_per_visit = 5000
 
 pub data VisitIsFull { event_index: Int }
@@ -185,6 +213,8 @@ pub fn State.visits_with_failures(self, period: Period) -> List<Text> {
 }
 
 // The terms that the claims use.
+
+pub spec fn State.has_headword(self, text: Text) -> Bool { @headwords.row(text) is not none }
 
 pub spec fn State.has_event(self, visit: Text, event: Event) -> Bool {
   opaque
