@@ -85,8 +85,8 @@ pub fn link(events: [Event], speller: Speller, window: Duration) -> List<Attempt
 
         // What's left of a word that's being rubbed out resembles too many others to be followed.
         if attempts[attempts.size - 1].aim.text == words[index].text {
-          count = retyping.count_events(events[index..], words[index..], speller, window)
-          retyped_until = max(retyped_until, index + count)
+          end = retyping.find_end(events, words, index, speller, window)
+          retyped_until = max(retyped_until, end)
         }
       }
       :opened(headword) => if latest >= 0 { attempts[latest].add_opened(headword) }
