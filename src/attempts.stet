@@ -1,12 +1,18 @@
 // Links a visit's searches into attempts to find one word.
 import ./event { Event }
+import ./linking { Visit, aim_of, is_retry_of }
 import ./retyping
 import ./spelling { Speller, Word }
 
 // Someone who opens more entries than this from one search is browsing.
 const max_opened = 10
 
-pub data Search { at: Moment, word: Word, has_results: Bool }
+pub data Search {
+  at: Moment,
+  word: Word,
+  has_results: Bool,
+  position: ProofOnly<Int>,  // among its visit's events
+}
 
 // A failed "kaaka" is taken for half of "kaakaa", although the rules match the two. If it had
 // results, it may be the respelling that worked.
@@ -24,6 +30,7 @@ pub type Attempt {
   aim: Word,
 }
   claim @searches.size > 0
+  claim @aim == aim_of(@searches)
   claim any search in @searches { search.word == @aim }
   claim @searches.last() is some(last) and (last.word == @aim or last.word.is_beginning_of(@aim))
 
@@ -43,6 +50,8 @@ pub fn Attempt.is_open_at(self, at: Moment, window: Duration) -> Bool {
 }
 
 fn Attempt.is_retried_by(self, word: Word, speller: Speller) -> Bool {
+  claim result == is_retry_of(@searches, word, speller)
+
   // Starting a new attempt never leaves a beginning behind to be taken for a whole word.
   claim if @last_search().is_half_of(word) { result or @is_half_typed(@last_search()) }
 
@@ -70,26 +79,112 @@ pub fn link(events: [Event], speller: Speller, window: Duration) -> List<Attempt
   claim result.sum(attempt => attempt.searches.size)
     == events.count(event => event.action is :searched(_, _))
 
-  words = events.map(event => speller.word(event.action.spelling()))
+  // They're the visit's searches in order, and share an attempt just if they're a chain of retries.
+  claim if spell(events, speller) returns words {
+    Visit { events, words, speller, window }.is_linked_as(result)
+  }
+
+  link_words(events, spell(events, speller), speller, window)
+}
+
+pub fn spell(events: [Event], speller: Speller) -> List<Word> {
+  claim result.size == events.size
+  claim every index, event in events { result[index] == speller.word(event.action.spelling()) }
+
+  events.map(event => speller.word(event.action.spelling()))
+}
+
+fn link_words(events: [Event], words: [Word], speller: Speller, window: Duration) -> List<Attempt> {
+  require words.size == events.size
+  claim result.sum(attempt => attempt.searches.size)
+    == events.count(event => event.action is :searched(_, _))
+
+  spec visit = Visit { events, words, speller, window }
+
+  claim visit.is_linked_as(result)
+
   var attempts = List<Attempt>()
   var retyped_until = 0  // The events up to this one are already known to be part of a retry.
   for index, event in events {
+    invariant attempts.sum(attempt => attempt.searches.size)
+      == events[..index].count(done => done.action is :searched(_, _))
+    invariant visit.is_covered_by(attempts, index)
+    invariant every attempt in attempts { visit.has_run(attempt.searches) }
+    invariant every attempt in attempts { visit.has_entries(attempt, index) }
+    invariant every attempt in attempts { visit.is_chain(attempt.searches) }
+    invariant every i in 1..attempts.size {
+      visit.may_end(attempts[i - 1], attempts[i].searches[0])
+    }
+
+    invariant every i in 1..attempts.size {
+      not visit.cuts_short(attempts[i - 1], attempts[i].searches[0])
+    }
+
+    invariant if attempts.last() is some(attempt) {
+      visit.retypings_end_by(attempt.searches, retyped_until)
+        and (retyped_until < index or visit.completes_retyping(attempt.searches, retyped_until))
+    } else {
+      retyped_until == 0
+    }
+
     latest = attempts.size - 1
     match event.action {
       :searched(_, results) => {
-        search = Search { at: event.at, word: words[index], has_results: results > 0 }
+        search = Search {
+          at: event.at,
+          word: words[index],
+          has_results: results > 0,
+          position: proof_only(index),
+        }
+
+        proof if latest >= 0 and index <= retyped_until {
+          linking.retyping_keeps_open(visit, attempts[latest], index, retyped_until)
+        }
+
+        proof if latest >= 0 {
+          linking.another_search(visit, attempts[latest].searches, search, retyped_until)
+        }
+
         is_retry = latest >= 0
           and attempts[latest].is_open_at(search.at, window)
           and (index <= retyped_until or attempts[latest].is_retried_by(search.word, speller))
+        prove if latest >= 0 and not is_retry { visit.may_end(attempts[latest], search) }
+        prove if latest >= 0 and not is_retry { not visit.cuts_short(attempts[latest], search) }
+        prove if latest >= 0 { visit.has_entries(attempts[latest], index + 1) }
+        prove if is_retry
+            and attempts[latest].last_search().has_results
+            and attempts[latest].last_search().position + 1 < index {
+          not visit.is_search(attempts[latest].last_search().position + 1)
+            and not attempts[latest].opened.is_empty()
+        }
+
+        prove if is_retry { visit.may_follow(attempts[latest].searches, search) }
         if is_retry { attempts[latest].add_retry(search) } else { attempts.push(Attempt(search)) }
 
         // What's left of a word that's being rubbed out resembles too many others to be followed.
+        spec searches = attempts[attempts.size - 1].searches
+        spec known_until = retyped_until
+        prove searches.size == 1
+          or visit.retypings_end_by(searches[..searches.size - 1], known_until)
+        prove linking.is_typed_out(searches, searches.size - 1)
+          == (attempts[attempts.size - 1].aim.text == words[index].text)
         if attempts[attempts.size - 1].aim.text == words[index].text {
           end = retyping.find_end(events, words, index, speller, window)
+          prove end == index or visit.completes_retyping(searches, end)
           retyped_until = max(retyped_until, end)
         }
+
+        proof linking.another_retyping(visit, searches, known_until, retyped_until)
       }
-      :opened(headword) => if latest >= 0 { attempts[latest].add_opened(headword) }
+      :opened(headword) => if latest >= 0 {
+        prove every i in 0..latest {
+          attempts[i].last_search().position != visit.search_before(index)
+        }
+
+        attempts[latest].add_opened(headword)
+        prove visit.has_entries(attempts[latest], index + 1)
+        prove every i in 0..latest { visit.has_entries(attempts[i], index + 1) }
+      }
     }
   }
 
