@@ -13,6 +13,10 @@ pub type Verdict =
   | unconfirmed(Word)  // It looks like something we have, but the visitor didn't open that.
   | missing(Word)
 
+pub spec fn Verdict.corrections(self) -> List<Correction> {
+  if self is :corrected(found) { found } else { [] }
+}
+
 pub fn judge(attempt: Attempt, dictionary: Dictionary, speller: Speller) -> Verdict {
   // A word is reported only if a search for it failed, we don't have it, and it wasn't half typed.
   claim if result is :missing(word) | :unconfirmed(word) {
@@ -33,6 +37,43 @@ pub fn judge(attempt: Attempt, dictionary: Dictionary, speller: Speller) -> Verd
         and dictionary.has(correction.headword)
         and attempt.opened.has(correction.headword)
     }
+  }
+
+  // A successful retry is never overlooked.
+  claim every search in attempt.searches {
+    every headword in attempt.opened {
+      if is_unanswered(search, attempt)
+          and not dictionary.has(search.word.text)
+          and dictionary.has(headword) {
+        gives_credit(result.corrections(), search.word, speller.word(headword), attempt, speller)
+      }
+    }
+  }
+
+  // An unlike entry gets credit only if a like search found it. No evidence is given twice.
+  claim if result is :corrected(found) {
+    not found.is_empty()
+      and found.all_distinct(correction => correction)
+      and every correction in found {
+        any search in attempt.searches {
+          search.word.text == correction.spelling
+            and is_unanswered(search, attempt)
+            and (speller.are_alike(search.word, speller.word(correction.headword))
+              or ends_like(attempt, search.word, speller))
+        }
+      }
+  }
+
+  // Any other attempt counts for its last miss, unless we have that word. It's missing unless it
+  // resembles a headword, or a search that worked.
+  claim match result {
+    :corrected(_) => true
+    :settled => if last_miss(attempt) is some(word) { dictionary.has(word.text) } else { true }
+    :missing(word) => last_miss(attempt) == word
+      and dictionary.matches(word).is_empty()
+      and not ends_like(attempt, word, speller)
+    :unconfirmed(word) => last_miss(attempt) == word
+      and (not dictionary.matches(word).is_empty() or ends_like(attempt, word, speller))
   }
 
   corrections = find_corrections(attempt, dictionary, speller)
@@ -63,8 +104,50 @@ spec fn failed_whole(spelling: Str, attempt: Attempt) -> Bool {
   }
 }
 
+// The search failed, no other in the attempt goes on from it, and it didn't work when repeated.
+spec fn is_unanswered(search: Search, attempt: Attempt) -> Bool {
+  last = attempt.last_search()
+  not search.has_results
+    and not (last.has_results and last.word.text == search.word.text)
+    and every other in attempt.searches { not goes_on_from(other.word, search.word) }
+}
+
+spec fn goes_on_from(longer: Word, word: Word) -> Bool {
+  is_cut_short(word.key, longer.key)
+    or (longer.text.starts_with(word.text) and (longer.text != word.text or longer.key != word.key))
+}
+
+spec fn last_miss(attempt: Attempt) -> Word? {
+  index = try attempt.searches.find_last_where(search => is_unanswered(search, attempt))
+  attempt.searches[index].word
+}
+
+// The attempt ends with results for a like spelling that isn't itself half typed.
+spec fn ends_like(attempt: Attempt, word: Word, speller: Speller) -> Bool {
+  last = attempt.last_search()
+  last.has_results
+    and speller.are_alike(word, last.word)
+    and every other in attempt.searches { not last.word.is_beginning_of(other.word) }
+}
+
+// A spelling is evidence for a like entry. If a like search worked, it's evidence for some entry.
+spec fn gives_credit(
+  found: [Correction],
+  word: Word,
+  entry: Word,
+  attempt: Attempt,
+  speller: Speller,
+) -> Bool {
+  (not speller.are_alike(word, entry)
+      or found.has(Correction { spelling: word.text, headword: entry.text }))
+    and (not ends_like(attempt, word, speller)
+      or any correction in found { correction.spelling == word.text })
+}
+
 // A search that worked when it was simply repeated wasn't at fault.
 fn is_miss(search: Search, attempt: Attempt) -> Bool {
+  claim result == is_unanswered(search, attempt)
+
   last = attempt.last_search()
   worked_later = last.has_results and last.word.text == search.word.text
   not search.has_results and not worked_later and not attempt.is_half_typed(search)
@@ -72,6 +155,8 @@ fn is_miss(search: Search, attempt: Attempt) -> Bool {
 
 // Returns whether the attempt ended with results for another spelling of the whole word.
 fn was_respelled(word: Word, attempt: Attempt, speller: Speller) -> Bool {
+  claim result == ends_like(attempt, word, speller)
+
   last = attempt.last_search()
   last.has_results and speller.are_alike(word, last.word) and not attempt.is_half_typed(last)
 }
@@ -83,12 +168,33 @@ fn find_corrections(
 ) -> List<Correction> {
   // Trying the same spelling again adds no evidence.
   claim result.all_distinct(correction => correction)
+  claim every search in attempt.searches {
+    every headword in attempt.opened {
+      if is_unanswered(search, attempt)
+          and not dictionary.has(search.word.text)
+          and dictionary.has(headword) {
+        gives_credit(result, search.word, speller.word(headword), attempt, speller)
+      }
+    }
+  }
 
   entries = attempt.opened.filter(text => dictionary.has(text)).map(text => speller.word(text))
   first_entry = entries.first() else return []
 
   var corrections = List<Correction>()
-  for search in attempt.searches {
+  prove every headword in attempt.opened {
+    if dictionary.has(headword) { entries.has(speller.word(headword)) }
+  }
+
+  for done, search in attempt.searches {
+    invariant every earlier in attempt.searches[..done] {
+      every entry in entries {
+        if is_unanswered(earlier, attempt) and not dictionary.has(earlier.word.text) {
+          gives_credit(corrections, earlier.word, entry, attempt, speller)
+        }
+      }
+    }
+
     spelling = search.word.text
     if dictionary.has(spelling) or not is_miss(search, attempt) { continue }
 
@@ -96,7 +202,13 @@ fn find_corrections(
     // word under a headword that the rules don't connect it with, as "tīkina" is under "tiki".
     var meant = entries.filter(entry => speller.are_alike(search.word, entry))
     if meant.is_empty() and was_respelled(search.word, attempt, speller) { meant.push(first_entry) }
-    for entry in meant {
+    spec before = corrections
+    for count, entry in meant {
+      invariant every correction in before { corrections.has(correction) }
+      invariant every credited in meant[..count] {
+        corrections.has(Correction { spelling, headword: credited.text })
+      }
+
       corrections.push_unique(Correction { spelling, headword: entry.text })
     }
   }
