@@ -84,11 +84,30 @@ pub fn link(events: [Event], speller: Speller, window: Duration) -> List<Attempt
     Visit { events, words, speller, window }.is_linked_as(result)
   }
 
-  link_words(events, spell(events, speller), speller, window)
+  claim every attempt in result { is_drawn_from(attempt, events) }
+
+  words = spell(events, speller)
+  linked = link_words(events, words, speller, window)
+  prove every attempt in linked { is_drawn_from(attempt, events) } by {
+    linking.run_is_drawn_from(Visit { events, words, speller, window }, attempt)
+  }
+
+  linked
+}
+
+// Each of the attempt's failed searches and opened entries is one of these events.
+pub spec fn is_drawn_from(attempt: Attempt, events: [Event]) -> Bool {
+  (every search in attempt.searches {
+    search.has_results or any event in events { event.is_failure_of(search.word.text) }
+  })
+    and every headword in attempt.opened {
+      any event in events { event.action == :opened(headword) }
+    }
 }
 
 pub fn spell(events: [Event], speller: Speller) -> List<Word> {
   claim result.size == events.size
+  claim every index, event in events { result[index].text == event.action.spelling() }
   claim every index, event in events { result[index] == speller.word(event.action.spelling()) }
 
   events.map(event => speller.word(event.action.spelling()))

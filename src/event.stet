@@ -9,3 +9,7 @@ pub fn Action.spelling(self) -> Str {
 }
 
 pub data Event { at: Moment, action: Action }
+
+pub spec fn Event.is_failure_of(self, text: Text) -> Bool {
+  @action is :searched(query, results) and query == text and results <= 0
+}

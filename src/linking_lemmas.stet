@@ -55,3 +55,14 @@ proof fn in_order(visit: Visit, searches: [Search]) {
 
   if searches.size > 1 { in_order(visit, searches[..searches.size - 1]) }
 }
+
+pub proof fn run_is_drawn_from(visit: Visit, attempt: Attempt) {
+  require visit.words.size == visit.events.size
+  require every index, event in visit.events { visit.words[index].text == event.action.spelling() }
+  require visit.has_run(attempt.searches), visit.has_entries(attempt, visit.events.size)
+  claim attempts.is_drawn_from(attempt, visit.events)
+
+  prove every search in attempt.searches {
+    search.has_results or visit.events[search.position].is_failure_of(search.word.text)
+  }
+}
