@@ -204,6 +204,8 @@ pub fn State.events_of(self, visit: Str) -> List<Event> {
 }
 
 pub fn State.visits_with_failures(self, period: Period) -> List<Text> {
+  claim result.all_distinct(visit => visit)
+
   var visits = Set<Text>()
   for row in @events.all_by(it => it.failed_at).from(period.start()).before(period.end()) {
     visits.add(row.key().0)

@@ -1,0 +1,161 @@
+// The terms that the claims on a survey use.
+part of survey
+
+pub spec fn Survey.is_backed_by(self, state: State) -> Bool {
+  (every miss in @missing {
+    is_stored_miss(state, miss.visit, miss.word.text) and @period.has(miss.at)
+  })
+    and (every miss in @unconfirmed {
+      is_stored_miss(state, miss.visit, miss.word.text) and @period.has(miss.at)
+    })
+    and every retry in @retries {
+      is_stored_retry(state, retry.visit, retry.correction) and @period.has(retry.at)
+    }
+}
+
+// The visit searched for just this text and got no results, and it isn't a headword.
+pub spec fn is_stored_miss(state: State, visit: Text, text: Text) -> Bool {
+  not state.has_headword(text)
+    and any event: Event { state.has_event(visit, event) and event.is_failure_of(text) }
+}
+
+// The visit also opened just that entry, which is a headword.
+pub spec fn is_stored_retry(state: State, visit: Text, correction: Correction) -> Bool {
+  is_stored_miss(state, visit, correction.spelling)
+    and state.has_headword(correction.headword)
+    and any event: Event {
+      state.has_event(visit, event) and event.action == :opened(correction.headword)
+    }
+}
+
+// Whatever is new since `earlier` comes from these events of this visit.
+spec fn Survey.only_gained(self, earlier: Survey, visit: Text, events: [Event]) -> Bool {
+  (every miss in @missing {
+    earlier.missing.has(miss) or @is_miss_in(miss, visit, events)
+  })
+    and (every miss in @unconfirmed {
+      earlier.unconfirmed.has(miss) or @is_miss_in(miss, visit, events)
+    })
+    and every retry in @retries {
+      earlier.retries.has(retry) or @is_retry_in(retry, visit, events)
+    }
+}
+
+spec fn Survey.is_miss_in(self, miss: Miss, visit: Text, events: [Event]) -> Bool {
+  miss.visit == visit
+    and @period.has(miss.at)
+    and not @dictionary.has(miss.word.text)
+    and any event in events { event.is_failure_of(miss.word.text) }
+}
+
+spec fn Survey.is_retry_in(self, retry: Retry, visit: Text, events: [Event]) -> Bool {
+  Correction { spelling, headword } = retry.correction
+  retry.visit == visit
+    and @period.has(retry.at)
+    and not @dictionary.has(spelling)
+    and @dictionary.has(headword)
+    and (any event in events { event.is_failure_of(spelling) })
+    and any event in events { event.action == :opened(headword) }
+}
+
+// What an attempt can be counted as.
+type Finding = missing(Text) | unconfirmed(Text) | corrected(Correction)
+
+spec fn Survey.count(self, visit: Text, finding: Finding) -> Int {
+  match finding {
+    :missing(text) => @missing.count(miss => miss.visit == visit and miss.word.text == text)
+    :unconfirmed(text) => @unconfirmed.count(miss => miss.visit == visit and miss.word.text == text)
+    :corrected(correction) =>
+      @retries.count(retry => retry.visit == visit and retry.correction == correction)
+  }
+}
+
+spec fn has_finding(verdict: Verdict?, finding: Finding) -> Bool {
+  match finding {
+    :missing(text) => verdict is some(:missing(word)) and word.text == text
+    :unconfirmed(text) => verdict is some(:unconfirmed(word)) and word.text == text
+    :corrected(correction) => verdict is some(:corrected(found)) and found.has(correction)
+  }
+}
+
+// A claim can only count with code whose result is optional. It's none if the call doesn't return.
+fn verdict_on(attempt: Attempt, dictionary: Dictionary, speller: Speller) -> Verdict? {
+  judge(attempt, dictionary, speller)
+}
+
+// How many of the attempts first failed in the period, and have this finding.
+spec fn count_due(
+  linked: [Attempt],
+  finding: Finding,
+  period: Period,
+  dictionary: Dictionary,
+  speller: Speller,
+) -> Int {
+  linked.count(
+    attempt => is_in(period, attempt)
+      and has_finding(verdict_on(attempt, dictionary, speller), finding)
+  )
+}
+
+spec fn is_in(period: Period, attempt: Attempt) -> Bool {
+  attempt.searches.find_where(search => not search.has_results) is some(index)
+    and period.has(attempt.searches[index].at)
+}
+
+fn attempts_in(events: [Event], policy: Policy, speller: Speller) -> List<Attempt>? {
+  attempts.link(events, speller, Duration.from_seconds(policy.retry_seconds))
+}
+
+// The survey counts each of the visit's attempts once, by its verdict.
+spec fn Survey.has_counted(self, visit: Text, events: [Event]) -> Bool {
+  attempts_in(events, @policy, @speller) is some(linked) and every finding: Finding {
+    @count(visit, finding) == count_due(linked, finding, @period, @dictionary, @speller)
+  }
+}
+
+spec fn are_events_of(state: State, visit: Text, events: [Event]) -> Bool {
+  every event: Event { events.has(event) == state.has_event(visit, event) }
+}
+
+spec fn Survey.has_counted_stored(self, visit: Text, state: State) -> Bool {
+  opaque
+  any events: List<Event> {
+    are_events_of(state, visit, events) and @has_counted(visit, events)
+  }
+}
+
+proof fn stays_counted(before: Survey, after: Survey, added: Text, visit: Text, state: State) {
+  require before.has_counted_stored(visit, state),
+    after.differs_only_in(added, before),
+    visit != added
+  require identical(after, Survey {
+    ..before,
+    missing: after.missing,
+    unconfirmed: after.unconfirmed,
+    retries: after.retries,
+  })
+
+  claim after.has_counted_stored(visit, state)
+
+  prove every events: List<Event> {
+    if before.has_counted(visit, events) { after.has_counted(visit, events) }
+  }
+}
+
+spec fn Survey.has_counted_just(self, visits: [Text], state: State) -> Bool {
+  opaque
+  (every visit in visits { @has_counted_stored(visit, state) })
+    and every visit: Text { visits.has(visit) or @has_none_of(visit) }
+}
+
+spec fn Survey.has_none_of(self, visit: Text) -> Bool {
+  every finding: Finding { @count(visit, finding) == 0 }
+}
+
+spec fn Survey.differs_only_in(self, visit: Text, earlier: Survey) -> Bool {
+  every other: Text {
+    every finding: Finding {
+      other == visit or @count(other, finding) == earlier.count(other, finding)
+    }
+  }
+}
