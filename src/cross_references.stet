@@ -30,18 +30,46 @@ pub fn ranked(survey: Survey) -> List<CrossReference> {
     visits_behind(survey, Correction { spelling: row.spelling, headword: row.headword }) > 2
   }
 
-  var misses = Map<Text, Int>()
-  for miss in survey.missing { misses.increment(miss.word.text) }
-  for miss in survey.unconfirmed { misses.increment(miss.word.text) }
+  // Enough visits always make a suggestion, and just one.
+  claim every retry in survey.retries {
+    if is_supported(survey, retry.correction) {
+      any row in result { row.correction() == retry.correction }
+    }
+  }
 
+  claim result.all_distinct(row => row.correction())
+
+  // A row's other totals and its evidence are for that very spelling too.
+  claim every row in result { row.has_totals_of(survey) }
+  claim every index in 1..result.size { result[index - 1].visits >= result[index].visits }
+
+  misses = misses_by_spelling(survey)
+  groups = survey.retries.group_by(retry => copy retry.correction)
   var rows = List<CrossReference>()
-  for correction, retries in survey.retries.group_by(retry => copy retry.correction) {
+  for correction, retries in groups {
+    invariant every row in rows {
+      row.has_totals_of(survey) and is_supported(survey, row.correction())
+    }
+
+    invariant every row in rows {
+      groups.has(row.correction()) and not _rest.has(row.correction())
+    }
+
+    invariant rows.all_distinct(row => row.correction())
+    invariant every done, _ in groups {
+      if not _rest.has(done) and is_supported(survey, done) {
+        any row in rows { row.correction() == done }
+      }
+    }
+
+    prove identical(retries, retries_for(survey, correction))
     visits = Set.of(retries.map(retry => copy retry.visit)).size
+    prove visits == visits_behind(survey, correction)
     if visits < survey.policy.min_visits { continue }
 
     Correction { spelling, headword } = correction
     matches = survey.dictionary.matches(survey.speller.word(spelling))
-    rows.push(CrossReference {
+    row = CrossReference {
       spelling,
       headword,
       visits,
@@ -49,25 +77,81 @@ pub fn ranked(survey: Survey) -> List<CrossReference> {
       gave_up: misses.get(spelling) else 0,
       other_matches: matches.filter(other => other != headword),
       evidence: latest_evidence(retries),
-    })
+    }
+
+    prove identical(row.correction(), correction)
+    prove row.has_totals_of(survey)
+    rows.push(row)
   }
 
   rows.sort_by(row => (-row.visits, -row.attempts, row.spelling[..], row.headword[..]))
   rows
 }
 
-// A spelling that has a suggestion is left off the other lists.
-pub fn suggested_spellings(survey: Survey) -> Set<Text> {
-  Set.of(ranked(survey).map(row => copy row.spelling))
+fn misses_by_spelling(survey: Survey) -> Map<Text, Int> {
+  claim every text: Text { (result.get(text) else 0) == survey.count_misses(text) }
+
+  var misses = Map<Text, Int>()
+  for miss in survey.missing { misses.increment(miss.word.text) }
+  for miss in survey.unconfirmed { misses.increment(miss.word.text) }
+  misses
 }
 
-spec fn visits_behind(survey: Survey, correction: Correction) -> Int {
-  retries = survey.retries.filter(retry => retry.correction == correction)
-  Set.of(retries.map(retry => retry.visit)).size
+// A spelling that has a suggestion is left off the other lists.
+pub fn suggested_spellings(survey: Survey) -> Set<Text> {
+  claim every text: Text { result.has(text) == is_suggested(survey, text) }
+
+  rows = ranked(survey)
+  prove every row in rows { not retries_for(survey, row.correction()).is_empty() }
+  prove every row in rows { is_suggested(survey, row.spelling) }
+  Set.of(rows.map(row => copy row.spelling))
+}
+
+pub spec fn is_suggested(survey: Survey, spelling: Text) -> Bool {
+  opaque
+  any retry in survey.retries {
+    retry.correction.spelling == spelling and is_supported(survey, retry.correction)
+  }
+}
+
+spec fn is_supported(survey: Survey, correction: Correction) -> Bool {
+  visits_behind(survey, correction) >= survey.policy.min_visits
+}
+
+pub spec fn CrossReference.correction(self) -> Correction {
+  Correction { spelling: @spelling, headword: @headword }
+}
+
+spec fn CrossReference.has_totals_of(self, survey: Survey) -> Bool {
+  opaque
+  retries = retries_for(survey, @correction())
+  not retries.is_empty()
+    and @visits == visits_behind(survey, @correction())
+    and @attempts == retries.size
+    and @gave_up == survey.count_misses(@spelling)
+    and are_drawn_from(@evidence, retries)
+}
+
+spec fn are_drawn_from(evidence: [Evidence], retries: [Retry]) -> Bool {
+  not evidence.is_empty() and every shown in evidence {
+    any retry in retries {
+      shown == Evidence { at: retry.at, found_by: retry.found_by, searches: retry.searches }
+    }
+  }
+}
+
+pub spec fn visits_behind(survey: Survey, correction: Correction) -> Int {
+  Set.of(retries_for(survey, correction).map(retry => retry.visit)).size
+}
+
+pub spec fn retries_for(survey: Survey, correction: Correction) -> List<Retry> {
+  survey.retries.filter(retry => retry.correction == correction)
 }
 
 // Returns the newest retries, each from a different visit.
 fn latest_evidence(retries: [Retry]) -> List<Evidence> {
+  claim retries.is_empty() or are_drawn_from(result, retries)
+
   var evidence = List<Evidence>(), visits = Set<Text>()
   for retry in reverse retries.sorted_by(retry => retry.at) {
     if evidence.size == max_evidence { break }

@@ -159,3 +159,9 @@ spec fn Survey.differs_only_in(self, visit: Text, earlier: Survey) -> Bool {
     }
   }
 }
+
+// How many attempts gave up on just this spelling.
+pub spec fn Survey.count_misses(self, text: Text) -> Int {
+  @missing.count(miss => miss.word.text == text)
+    + @unconfirmed.count(miss => miss.word.text == text)
+}
