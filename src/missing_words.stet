@@ -1,5 +1,6 @@
 // The list of words that the dictionary probably lacks.
 import ./cross_references
+import ./spelling { Word }
 import ./survey { Miss, Survey }
 import ./tally { Count }
 
@@ -12,9 +13,32 @@ pub data MissingWord {
 }
 
 pub fn ranked(survey: Survey) -> List<MissingWord> {
+  // Every miss counts once, in a row for its own word, unless its spelling has a suggestion.
+  claim result.sum(row => row.attempts) == listed_misses(survey).size
+  claim every miss in listed_misses(survey) {
+    any row in result {
+      any group: List<Miss> { group.has(miss) and row.is_for(group, survey) }
+    }
+  }
+
+  // Each row adds up some of those misses, all for spellings that match one another.
+  claim every row in result {
+    any group: List<Miss> { row.is_for(group, survey) }
+  }
+
+  claim every index in 1..result.size { result[index - 1].visits >= result[index].visits }
+
   suggested = cross_references.suggested_spellings(survey)
   misses = survey.missing.filter(miss => not suggested.has(miss.word.text))
-  var rows = group_by_word(misses).map((_, group) => summarize(group))
+  prove identical(misses, listed_misses(survey))
+  groups = group_by_word(misses)
+  var rows = groups.map((_, group) => summarize(group))
+  prove rows.size == groups.size
+  prove every index, entry in groups.entry_list() {
+    rows[index].is_for(entry.value, survey) and rows[index].attempts == entry.value.size
+  }
+
+  prove rows.sum(row => row.attempts) == total_size(groups.entry_list())
   rows.sort_by(row => (-row.visits, -row.attempts, row.word[..]))
   rows
 }
@@ -23,6 +47,15 @@ pub fn ranked(survey: Survey) -> List<MissingWord> {
 // each spelling goes under just one of its forms, the one that most spellings share or else the
 // longest, and all of those in a group match one another.
 fn group_by_word(misses: [Miss]) -> Map<Text, List<Miss>> {
+  claim total_size(result.entry_list()) == misses.size
+  claim every miss in misses {
+    any entry in result.entry_list() { entry.value.has(miss) }
+  }
+
+  claim every form, group in result {
+    not group.is_empty() and every miss in group { misses.has(miss) and miss.word.forms.has(form) }
+  }
+
   var keys = Set<Text>(), sharers = Map<Text, Int>()
   for miss in misses {
     if keys.add(miss.word.key) {
@@ -30,14 +63,28 @@ fn group_by_word(misses: [Miss]) -> Map<Text, List<Miss>> {
     }
   }
 
-  misses.group_by(miss => {
-    best = miss.word.forms.max_by(form => (sharers[form], form.size))
-    copy (best else panic("a word's key is one of its forms"))
-  })
+  groups = misses.group_by(miss => best_form(miss.word, sharers))
+  prove total_size(groups.entry_list()) == misses.size by {
+    sum_by_groups(misses, miss => best_form(miss.word, sharers), groups, miss => one(miss))
+    prove groups.entry_list().sum(entry => entry.value.sum(miss => one(miss)))
+      == misses.sum(miss => one(miss))
+    sizes_add_up(groups.entry_list())
+    prove misses.sum(miss => one(miss)) == misses.size
+  }
+
+  groups
+}
+
+fn best_form(word: Word, sharers: Map<Text, Int>) -> Text {
+  claim word.forms.has(result)
+
+  word.forms.max_by(form => (sharers[form], form.size))
+    else panic("a word's key is one of its forms")
 }
 
 fn summarize(misses: [Miss]) -> MissingWord {
   require not misses.is_empty()
+  claim result.adds_up(misses)
 
   spellings = tally.commonest(misses, miss => miss.word.text)
   MissingWord {
@@ -48,3 +95,38 @@ fn summarize(misses: [Miss]) -> MissingWord {
     opened_instead: tally.commonest(misses, miss => miss.opened_instead),
   }
 }
+
+// The terms that the claims use.
+
+pub spec fn listed_misses(survey: Survey) -> List<Miss> {
+  survey.missing.filter(miss => not cross_references.is_suggested(survey, miss.word.text))
+}
+
+pub spec fn MissingWord.is_for(self, group: [Miss], survey: Survey) -> Bool {
+  @adds_up(group) and (every miss in group { listed_misses(survey).has(miss) }) and any form: Text {
+    every miss in group { miss.word.forms.has(form) }
+  }
+}
+
+pub spec fn MissingWord.adds_up(self, group: [Miss]) -> Bool {
+  opaque
+  @attempts == group.size
+    and @visits == Set.of(group.map(miss => miss.visit)).size
+    and (any miss in group { miss.word.text == @word })
+    and every spelling in @spellings {
+      spelling.attempts > 0
+        and spelling.attempts == group.count(miss => miss.word.text == spelling.text)
+    }
+}
+
+spec fn total_size(groups: [MapEntry<Text, List<Miss>>]) -> Int {
+  groups.sum(entry => entry.value.size)
+}
+
+proof fn sizes_add_up(groups: [MapEntry<Text, List<Miss>>]) {
+  claim total_size(groups) == groups.sum(entry => entry.value.sum(miss => one(miss)))
+
+  prove every entry in groups { entry.value.sum(miss => one(miss)) == entry.value.size }
+}
+
+spec fn one(_miss: Miss) -> Int { 1 }
