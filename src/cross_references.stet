@@ -141,7 +141,7 @@ spec fn are_drawn_from(evidence: [Evidence], retries: [Retry]) -> Bool {
 }
 
 pub spec fn visits_behind(survey: Survey, correction: Correction) -> Int {
-  Set.of(retries_for(survey, correction).map(retry => retry.visit)).size
+  SpecSet.of(retries_for(survey, correction).map(retry => retry.visit)).size()
 }
 
 pub spec fn retries_for(survey: Survey, correction: Correction) -> List<Retry> {

@@ -1,4 +1,6 @@
 // The routes that give editors their ranked lists.
+part list_promises
+
 import error
 import json { Json }
 import time { Date }
@@ -8,7 +10,7 @@ import ./access { Editor }
 import ./cross_references
 import ./missing_words
 import ./period { Period }
-import ./state { database }
+import ./state { State, database }
 import ./survey { Survey }
 import ./unconfirmed
 
@@ -45,11 +47,16 @@ fn Wanted.page<Row: Copy + Owned>(
   rank: pure fn(Survey) -> List<Row>,
 ) -> Page<Row> {
   period = @period(Clock.now())
-  database.read(request, state => {
-    rows = rank(Survey(state, period))
-    items = rows[min(@offset, rows.size)..].first_items(@limit)
-    Page { from: period.from, to: period.to, total: rows.size, items }
-  })
+  database.read(request, state => @part_of(rank(Survey(state, period)), period))
+}
+
+fn Wanted.part_of<Row: Copy + Owned>(self, rows: [Row], period: Period) -> Page<Row> {
+  // The total counts every row, and pages that follow one another neither skip nor repeat one.
+  claim result.total == rows.size
+  claim identical(result.items, rows[min(@offset, rows.size)..min(@offset + @limit, rows.size)])
+
+  items = rows[min(@offset, rows.size)..].first_items(@limit)
+  Page { from: period.from, to: period.to, total: rows.size, items }
 }
 
 fn list_cross_references(

@@ -130,3 +130,13 @@ proof fn sizes_add_up(groups: [MapEntry<Text, List<Miss>>]) {
 }
 
 spec fn one(_miss: Miss) -> Int { 1 }
+
+pub spec fn has_spelling(misses: [Miss], text: Text) -> Bool {
+  any miss in misses { miss.word.text == text }
+}
+
+pub proof fn names_misses(row: MissingWord, survey: Survey) {
+  require any group: List<Miss> { row.is_for(group, survey) }
+  claim has_spelling(survey.missing, row.word)
+  claim every spelling in row.spellings { has_spelling(survey.missing, spelling.text) }
+}

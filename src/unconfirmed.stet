@@ -26,6 +26,13 @@ pub fn ranked(survey: Survey) -> List<Unconfirmed> {
 
   claim result.all_distinct(row => row.spelling)
 
+  // It only ever led to a headword that a retry arrived at.
+  claim every row in result {
+    every lead in row.led_to {
+      any retry in survey.retries { retry.correction.headword == lead.headword }
+    }
+  }
+
   // Its totals cover every attempt at that very spelling, and no others.
   claim every row in result {
     row.adds_up(misses_of(survey, row.spelling), retries_of(survey, row.spelling))
@@ -48,6 +55,14 @@ pub fn ranked(survey: Survey) -> List<Unconfirmed> {
   }
 
   prove rows.all_distinct(row => row.spelling)
+  prove every row in rows {
+    every lead in row.led_to {
+      any retry in survey.retries { retry.correction.headword == lead.headword }
+    }
+  } by {
+    leads_come_from_retries(row, survey)
+  }
+
   rows.sort_by(row => (-row.visits, -row.gave_up, row.spelling[..]))
   rows
 }
@@ -156,4 +171,16 @@ spec fn holds(
   is_seen
     and identical(sightings.misses, spelled(unconfirmed, text) + spelled(missing, text))
     and identical(sightings.retries, corrected)
+}
+
+proof fn leads_come_from_retries(row: Unconfirmed, survey: Survey) {
+  require row.adds_up(misses_of(survey, row.spelling), retries_of(survey, row.spelling))
+  claim every lead in row.led_to {
+    any retry in survey.retries { retry.correction.headword == lead.headword }
+  }
+
+  prove every lead in row.led_to { lead.adds_up(retries_of(survey, row.spelling)) }
+  prove every lead in row.led_to {
+    any retry in retries_of(survey, row.spelling) { retry.correction.headword == lead.headword }
+  }
 }
