@@ -75,6 +75,14 @@ test "a word that's rubbed out for a different one is still missing" {
   expect listed("rorohiko? roro r ru? run? runga?") == ["missing rorohiko 3/3", "missing runga 3/3"]
 }
 
+// README.md gives this as a limit.
+test "a word isn't counted if the first search that leaves it is like it, or like what's left" {
+  expect listed(each("marai? maram? maramataka?", "marai? mara maram? maramataka?"))
+    == ["missing maramataka 3/3"]
+  expect listed("rorohiko? roroh? rorot? rorotu?") == ["missing rorotu 3/3"]
+  expect listed("marai? mara maramataka?") == ["missing marai 3/3", "missing maramataka 3/3"]
+}
+
 // What someone typed first, and the word that they were after.
 table Slip       | first: Str  | meant: Str  | is_headword: Bool {
   changed_letter | "whskapapa" | "whakapapa" | true

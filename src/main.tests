@@ -1,4 +1,5 @@
 import server/access_test { Customer }
+import server/request_search
 import server/scenarios { TestClient, anonymous }
 import server/two_worlds
 import ./scene { add_headwords, editor, opened, post_events, searched, site, with_server }
@@ -48,6 +49,11 @@ test "the site is refused by every route but its own" {
 fn set_up(name: Str) -> Customer {
   post_traffic(name)
   Customer { people: [editor(), site()], refused: [(site(), "/* except /events /healthz")] }
+}
+
+test "no run of requests breaks a rule or gets a 500" (seed: request_search.Seed) {
+  set_time_limit(5m)
+  request_search.run(with_server, seed, set_up)
 }
 
 // The site is meant to learn that an event is a repeat, so it isn't made to resend the secret one.
