@@ -105,7 +105,7 @@ pub spec fn is_drawn_from(attempt: Attempt, events: [Event]) -> Bool {
     }
 }
 
-pub fn spell(events: [Event], speller: Speller) -> List<Word> {
+fn spell(events: [Event], speller: Speller) -> List<Word> {
   claim result.size == events.size
   claim every index, event in events { result[index].text == event.action.spelling() }
   claim every index, event in events { result[index] == speller.word(event.action.spelling()) }
@@ -130,6 +130,8 @@ fn link_words(events: [Event], words: [Word], speller: Speller, window: Duration
     invariant visit.is_covered_by(attempts, index)
     invariant every attempt in attempts { visit.has_run(attempt.searches) }
     invariant every attempt in attempts { visit.has_entries(attempt, index) }
+
+    // The prover finds this one by itself, but it's half of what linking promises.
     invariant every attempt in attempts { visit.is_chain(attempt.searches) }
     invariant every i in 1..attempts.size {
       visit.may_end(attempts[i - 1], attempts[i].searches[0])
@@ -139,6 +141,7 @@ fn link_words(events: [Event], words: [Word], speller: Speller, window: Duration
       not visit.cuts_short(attempts[i - 1], attempts[i].searches[0])
     }
 
+    // `retyped_until` reaches as far as any plain retyping, and only as far as some retyping.
     invariant if attempts.last() is some(attempt) {
       visit.retypings_end_by(attempt.searches, retyped_until)
         and (retyped_until < index or visit.completes_retyping(attempt.searches, retyped_until))
@@ -170,6 +173,8 @@ fn link_words(events: [Event], words: [Word], speller: Speller, window: Duration
         prove if latest >= 0 and not is_retry { visit.may_end(attempts[latest], search) }
         prove if latest >= 0 and not is_retry { not visit.cuts_short(attempts[latest], search) }
         prove if latest >= 0 { visit.has_entries(attempts[latest], index + 1) }
+
+        // Anything that came after a search with results would have ended the attempt.
         prove if is_retry
             and attempts[latest].last_search().has_results
             and attempts[latest].last_search().position + 1 < index {
@@ -180,29 +185,19 @@ fn link_words(events: [Event], words: [Word], speller: Speller, window: Duration
         prove if is_retry { visit.may_follow(attempts[latest].searches, search) }
         if is_retry { attempts[latest].add_retry(search) } else { attempts.push(Attempt(search)) }
 
-        // What's left of a word that's being rubbed out resembles too many others to be followed.
         spec searches = attempts[attempts.size - 1].searches
-        spec known_until = retyped_until
-        prove searches.size == 1
-          or visit.retypings_end_by(searches[..searches.size - 1], known_until)
         prove linking.is_typed_out(searches, searches.size - 1)
           == (attempts[attempts.size - 1].aim.text == words[index].text)
+
+        // What's left of a word that's being rubbed out resembles too many others to be followed.
         if attempts[attempts.size - 1].aim.text == words[index].text {
           end = retyping.find_end(events, words, index, speller, window)
-          prove end == index or visit.completes_retyping(searches, end)
           retyped_until = max(retyped_until, end)
         }
-
-        proof linking.another_retyping(visit, searches, known_until, retyped_until)
       }
       :opened(headword) => if latest >= 0 {
-        prove every i in 0..latest {
-          attempts[i].last_search().position != visit.search_before(index)
-        }
-
         attempts[latest].add_opened(headword)
         prove visit.has_entries(attempts[latest], index + 1)
-        prove every i in 0..latest { visit.has_entries(attempts[i], index + 1) }
       }
     }
   }

@@ -101,11 +101,25 @@ fn misses_by_spelling(survey: Survey) -> Map<Text, Int> {
 pub fn suggested_spellings(survey: Survey) -> Set<Text> {
   claim every text: Text { result.has(text) == is_suggested(survey, text) }
 
-  rows = ranked(survey)
-  prove every row in rows { not retries_for(survey, row.correction()).is_empty() }
-  prove every row in rows { is_suggested(survey, row.spelling) }
-  Set.of(rows.map(row => copy row.spelling))
+  Set.of(ranked(survey).map(row => copy row.spelling))
 }
+
+// Returns the newest retries, each from a different visit.
+fn latest_evidence(retries: [Retry]) -> List<Evidence> {
+  claim retries.is_empty() or are_drawn_from(result, retries)
+
+  var evidence = List<Evidence>(), visits = Set<Text>()
+  for retry in reverse retries.sorted_by(retry => retry.at) {
+    if evidence.size == max_evidence { break }
+    if visits.add(retry.visit) {
+      evidence.push(Evidence { at: retry.at, found_by: retry.found_by, searches: retry.searches })
+    }
+  }
+
+  evidence
+}
+
+// The terms that the claims use.
 
 pub spec fn is_suggested(survey: Survey, spelling: Text) -> Bool {
   opaque
@@ -146,19 +160,4 @@ pub spec fn visits_behind(survey: Survey, correction: Correction) -> Int {
 
 pub spec fn retries_for(survey: Survey, correction: Correction) -> List<Retry> {
   survey.retries.filter(retry => retry.correction == correction)
-}
-
-// Returns the newest retries, each from a different visit.
-fn latest_evidence(retries: [Retry]) -> List<Evidence> {
-  claim retries.is_empty() or are_drawn_from(result, retries)
-
-  var evidence = List<Evidence>(), visits = Set<Text>()
-  for retry in reverse retries.sorted_by(retry => retry.at) {
-    if evidence.size == max_evidence { break }
-    if visits.add(retry.visit) {
-      evidence.push(Evidence { at: retry.at, found_by: retry.found_by, searches: retry.searches })
-    }
-  }
-
-  evidence
 }

@@ -34,7 +34,6 @@ proof fn name_visits(state: State, gathered: Survey, row: cross_references.Cross
   spec visits = SpecSet.of(retries.map(retry => retry.visit)).keys()
   prove visits.size == row.visits and visits.all_distinct(visit => visit)
   prove every retry in retries { survey.is_stored_retry(state, retry.visit, row.correction()) }
-  prove every visit in visits { survey.is_stored_retry(state, visit, row.correction()) }
 }
 
 // Someone failed to find each missing word and each of its spellings, and none is a headword.
@@ -43,7 +42,6 @@ pub fn missing_words_are_missing(state: State, period: Period) -> ProofOnly<Bool
 
   gathered = Survey(state, period)
   rows = missing_words.ranked(gathered)
-  prove every miss in gathered.missing { is_lacked(state, miss.word.text) }
   prove every row in rows {
     missing_words.has_spelling(gathered.missing, row.word) and every spelling in row.spellings {
       missing_words.has_spelling(gathered.missing, spelling.text)
@@ -64,21 +62,7 @@ pub fn missing_words_are_missing(state: State, period: Period) -> ProofOnly<Bool
 pub fn unconfirmed_spellings_are_not_headwords(state: State, period: Period) -> ProofOnly<Bool> {
   claim result
 
-  gathered = Survey(state, period)
-  rows = unconfirmed.ranked(gathered)
-  prove every miss in gathered.unconfirmed { is_lacked(state, miss.word.text) }
-  prove every retry in gathered.retries {
-    is_lacked(state, retry.correction.spelling) and state.has_headword(retry.correction.headword)
-  }
-
-  prove every row in rows { unconfirmed.is_doubtful(gathered, row.spelling) }
-  prove every row in rows { is_lacked(state, row.spelling) }
-  prove every row in rows {
-    every lead in row.led_to {
-      any retry in gathered.retries { retry.correction.headword == lead.headword }
-    }
-  }
-
+  rows = unconfirmed.ranked(Survey(state, period))
   proof_only(
     every row in rows {
       is_lacked(state, row.spelling)

@@ -98,7 +98,7 @@ fn summarize(misses: [Miss]) -> MissingWord {
 
 // The terms that the claims use.
 
-pub spec fn listed_misses(survey: Survey) -> List<Miss> {
+spec fn listed_misses(survey: Survey) -> List<Miss> {
   survey.missing.filter(miss => not cross_references.is_suggested(survey, miss.word.text))
 }
 
@@ -108,7 +108,7 @@ pub spec fn MissingWord.is_for(self, group: [Miss], survey: Survey) -> Bool {
   }
 }
 
-pub spec fn MissingWord.adds_up(self, group: [Miss]) -> Bool {
+spec fn MissingWord.adds_up(self, group: [Miss]) -> Bool {
   opaque
   @attempts == group.size
     and @visits == Set.of(group.map(miss => miss.visit)).size
@@ -125,10 +125,9 @@ spec fn total_size(groups: [MapEntry<Text, List<Miss>>]) -> Int {
 
 proof fn sizes_add_up(groups: [MapEntry<Text, List<Miss>>]) {
   claim total_size(groups) == groups.sum(entry => entry.value.sum(miss => one(miss)))
-
-  prove every entry in groups { entry.value.sum(miss => one(miss)) == entry.value.size }
 }
 
+// The lemma about groups is for sums, so a size is taken as a sum of ones.
 spec fn one(_miss: Miss) -> Int { 1 }
 
 pub spec fn has_spelling(misses: [Miss], text: Text) -> Bool {

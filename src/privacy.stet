@@ -34,11 +34,4 @@ proof fn agreement_is_enough(one: State, other: State, events: [(Text, Event)]) 
     one.count_new(events) == other.count_new(events)
       and every i in 0..events.size { one.overfills(events, i) == other.overfills(events, i) }
   }
-
-  if agree_on(one, other, events) {
-    prove every i in 0..events.size { one.is_new(events, i) == other.is_new(events, i) }
-    prove every i in 0..events.size {
-      one.size_after(events[i].0, events, i) == other.size_after(events[i].0, events, i)
-    }
-  }
 }

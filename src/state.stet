@@ -152,7 +152,6 @@ fn State.actions_at(self, instant: (Text, Moment)) -> Set<Action> {
     }
   }
 
-  prove every action in actions { @has_event(instant.0, Event { at: instant.1, action }) }
   Set.of(actions)
 }
 
@@ -174,7 +173,6 @@ fn State.add_event(edit self, visit: Text, event: Event, arrival: Int) {
   }
 
   @events.insert((visit, event.at, arrival), event.action)
-  prove @events.row((visit, event.at, arrival)) == event.action
 }
 
 // Returns a visit's events in the order that they happened.

@@ -1,4 +1,4 @@
-// The terms that the claims on a survey use.
+// The terms that the claims on a survey use. None of this runs.
 part of survey
 
 pub spec fn Survey.is_backed_by(self, state: State) -> Bool {
@@ -136,10 +136,6 @@ proof fn stays_counted(before: Survey, after: Survey, added: Text, visit: Text, 
   })
 
   claim after.has_counted_stored(visit, state)
-
-  prove every events: List<Event> {
-    if before.has_counted(visit, events) { after.has_counted(visit, events) }
-  }
 }
 
 spec fn Survey.has_counted_just(self, visits: [Text], state: State) -> Bool {

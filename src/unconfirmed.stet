@@ -44,14 +44,9 @@ pub fn ranked(survey: Survey) -> List<Unconfirmed> {
   suggested = cross_references.suggested_spellings(survey)
   by_spelling.retain((spelling, _) => not suggested.has(spelling))
   var rows = by_spelling.map((spelling, sightings) => sightings.summarize(spelling, survey))
-  prove rows.size == by_spelling.size
   prove every index, entry in by_spelling.entry_list() {
     rows[index].spelling == entry.key
       and rows[index].adds_up(misses_of(survey, entry.key), retries_of(survey, entry.key))
-  }
-
-  prove every text: Text {
-    (any row in rows { row.spelling == text }) == by_spelling.has(text)
   }
 
   prove rows.all_distinct(row => row.spelling)
@@ -128,7 +123,7 @@ fn leads(retries: [Retry]) -> List<Lead> {
 
 // The terms that the claims use.
 
-pub spec fn is_doubtful(survey: Survey, text: Text) -> Bool {
+spec fn is_doubtful(survey: Survey, text: Text) -> Bool {
   not spelled(survey.unconfirmed, text).is_empty() or not retries_of(survey, text).is_empty()
 }
 
@@ -177,10 +172,5 @@ proof fn leads_come_from_retries(row: Unconfirmed, survey: Survey) {
   require row.adds_up(misses_of(survey, row.spelling), retries_of(survey, row.spelling))
   claim every lead in row.led_to {
     any retry in survey.retries { retry.correction.headword == lead.headword }
-  }
-
-  prove every lead in row.led_to { lead.adds_up(retries_of(survey, row.spelling)) }
-  prove every lead in row.led_to {
-    any retry in retries_of(survey, row.spelling) { retry.correction.headword == lead.headword }
   }
 }
