@@ -1,8 +1,9 @@
 # Notes
 
 ## Open questions
-- **Has someone arrived at a like spelling if they type on past it, into a different word?** No, unless they then open the like entry. Someone who rubs out *kaute* and passes *koute* on the way to *kouteka* counts toward both words. But if the first search that leaves the old word is already like it, that's a plain retry. So *marai*, *mara*, *maram*, *maramataka* is one attempt, since it can't be told from a slip that was mended at once.
+- **Has someone arrived at a like spelling if they type on past it, into a different word?** No, unless they then open the like entry. Someone who rubs out *kaute* and passes *koute* on the way to *kouteka* counts toward both words. But if the first search that leaves the old word is already like it, or like what was left of it, that's a plain retry. So *marai*, *mara*, *maram*, *maramataka* is one attempt, since it can't be told from a slip that was mended at once.
 - **When a word is retyped, does the pause before opening its entry count?** Yes. If it's over `retry_seconds`, the entry counts for the latest search, but doesn't join that to the one that was rubbed out.
+- **Does a receipt let the site see searches?** Only ones that it already knows. `repeated` confirms an event if its visit, time and contents are all sent again, and a 409 says that a visit is full. Nothing else about the stored searches reaches the site.
 
 ## What must always hold
 1. Two headwords that differ only by a macron are never merged. Neither is offered as a misspelling of the other, and evidence for one never counts for the other.
@@ -11,8 +12,8 @@
 4. A cross-reference is suggested only with evidence from several separate visits.
 5. We're never told to write a word that we already have, or to point to an entry that we don't have.
 6. A search that the service accepted is never lost, and sending it again never counts it twice.
-7. Only editors can see what people searched for, or change the headwords and the rules.
-8. Someone who gives up on a missing word and types a different one still counts toward the first.
+7. Only editors can see what people searched for, or change the headwords and the rules. The site is told only whether the events that it sends are repeats, or would overfill a visit.
+8. Someone who gives up on a missing word and types a different one still counts toward the first, unless the first search that leaves it is spelled like it, or like what was left of it.
 
 ## Other rules
 - Queries and headwords are stored in lower case, with their spacing tidied and invisible characters removed. So entries that differ only by case are one headword.
