@@ -75,6 +75,12 @@ test "a word that's rubbed out for a different one is still missing" {
   expect listed("rorohiko? roro r ru? run? runga?") == ["missing rorohiko 3/3", "missing runga 3/3"]
 }
 
+test "rubbing out a search after a pause or an entry lists none of its beginnings" {
+  expect listed("whakapapa >whakapapa whakapap? whakapa? wh? t? tiki >tiki").is_empty()
+  expect listed("rorohiko? +61 rorohik? rorohi? roro r") == ["missing rorohiko 3/3"]
+  expect listed("kaakaa? +61 kaaka? kaak? k kā kākā >kākā") == ["unconfirmed kaakaa 3"]
+}
+
 // README.md gives this as a limit.
 test "a word isn't counted if the first search that leaves it is like it, or like what's left" {
   expect listed(each("marai? maram? maramataka?", "marai? mara maram? maramataka?"))
