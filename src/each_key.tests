@@ -2,7 +2,7 @@
 import ./cross_references
 import ./missing_words
 import ./policy { Policy }
-import ./shorthand { day, state_with }
+import ./shorthand { day, headwords, state_with }
 import ./survey { Survey }
 import ./unconfirmed
 
@@ -149,3 +149,53 @@ test "every word that's given up for a different one is missing, even if they be
 
 // Returns a failed search for each key of a word that has no macrons.
 fn typing(word: Str) -> List<Text> { List.filled_by(word.size, last => "{word[..last + 1]}?") }
+
+// How someone's search for a word went, what that left in the box, and the row that it's due.
+table Finished | steps: Str               | left: Str   | row: Str {
+  missing      | "rorohiko?"              | "rorohiko"  | "missing rorohiko 3/3"
+  doubled_end  | "kereruu?"               | "kereruu"   | "missing kereruu 3/3"
+  unconfirmed  | "kaakaa?"                | "kaakaa"    | "unconfirmed kaakaa 3"
+  corrected    | "whanau? whānau >whānau" | "whānau"    | "whanau>whānau 3/3"
+  settled_for  | "tikitiki? tiki >tiki"   | "tiki"      | "missing tikitiki 3/3"
+  seen         | "whakapapa"              | "whakapapa" | ""
+  opened       | "whakapapa >whakapapa"   | "whakapapa" | ""
+}
+
+// A site may find the headwords that begin with a search, or only the very word.
+table Site  | mark: Str {
+  by_prefix | ""
+  exact     | "?"
+}
+
+fn Site.search(self, query: Str) -> Text {
+  if headwords.has(query) { return query }
+  if headwords.any(word => word.starts_with(query)) { "{query}{@mark}" } else { "{query}?" }
+}
+
+// A site may skip keys, and may send the same search twice.
+test "however and whenever a finished search is rubbed out, the lists stay the same" (
+  site: Site,
+  wait: u8,
+  keys: List<(u8, Pause)>,
+  first_key: u8,
+) {
+  for finished in Finished.all {
+    // The visitor is seen to rub out at least twice, and goes on down to the first letter.
+    first = beginning(finished.left, 1 + first_key % u8(finished.left.char_count() - 2))
+    rest = keys
+      .map(((letters, pause)) => (beginning(finished.left, letters), pause))
+      .filter(((query, _)) => first.starts_with(query))
+      .sorted_by(((query, _)) => -query.size)
+
+    var steps = "{finished.steps} +{wait} {site.search(first)}"
+    for (query, pause) in rest { steps.add(" +{pause} {site.search(query)}") }
+    steps.add(" {site.search(beginning(finished.left, 0))}")
+    expect listed(steps).join(", ") == finished.row
+  }
+}
+
+test "a beginning of the search before still counts if the visitor stops at it" {
+  before = each("rorohiko >roro", "rorohiko +61")
+  steps = each("rorohi?", "rorohi? +61 ror? r", "r ror? rorohi? ror? r", "ror? rorohi? r")
+  expect listed("{before} {steps}") == ["missing rorohi 3/3"]
+}
