@@ -25,6 +25,7 @@
 - Rubbing out a search and typing on is a retry if it arrives at a search, or opens an entry, that's spelled like the whole of the first. Each search in between has to repeat or begin one of the two, with no pause over `retry_seconds` and no entry opened on the way.
 - Opening an entry ends an attempt. It counts only if the latest search had results, however long ago that was, and only the first ten entries do.
 - A search is half typed if it's the beginning of a longer one in its attempt, whichever came first. That goes by its letters as stored, or by the rules for macrons and doubled letters. Where those rules make the two the same, as with *kaaka* and *kaakaa*, the shorter is half typed if it failed, and a respelling if it had results.
+- An attempt's first search is also half typed if it failed, its letters begin the visit's search before it, and the attempt rubs out more of it. So rubbing out a word after an entry or a pause lists none of its beginnings.
 - A failed spelling is evidence for each opened headword that's spelled like it. If there's none, but the search that worked was spelled like it, it's evidence for the first one opened.
 - The editors' list decides what's a headword. Opening an entry that isn't on it is no evidence for a cross-reference.
 - A search that failed, and then ended its attempt by working unchanged, isn't counted.

@@ -1,6 +1,6 @@
 // Links a visit's searches into attempts to find one word.
 import ./event { Event }
-import ./linking { Visit, aim_of, is_retry_of }
+import ./linking { Visit, aim_of, is_retry_of, know_what_they_follow }
 import ./retyping
 import ./spelling { Speller, Word }
 
@@ -24,6 +24,7 @@ fn Search.is_half_of(self, longer: Word) -> Bool {
 pub type Attempt {
   pub readonly searches: List<Search>,
   pub readonly opened: List<Text> = [],  // the headwords that were opened from the last search
+  pub readonly follows: Text,            // the visit's search before these, or "" if there was none
 
   // What a retry is compared with. It isn't always the last search, or rubbing out "rorohiko" down
   // to "r" and typing "runga" would chain two different words together.
@@ -34,15 +35,29 @@ pub type Attempt {
   claim any search in @searches { search.word == @aim }
   claim @searches.last() is some(last) and (last.word == @aim or last.word.is_beginning_of(@aim))
 
-fn Attempt.new(search: Search) -> Attempt { Attempt { searches: [search], aim: search.word } }
+fn Attempt.new(search: Search, follows: Str) -> Attempt {
+  Attempt { searches: [search], follows, aim: search.word }
+}
 
 pub fn Attempt.last_search(self) -> read Search { @searches[@searches.size - 1] }
 
 // The longer search may have come first, since a site that searches at each key also sees a word
 // being rubbed out.
 pub fn Attempt.is_half_typed(self, search: Search) -> Bool {
-  @searches.any(other => search.is_half_of(other.word))
+  @searches.any(other => search.is_half_of(other.word)) or @is_left_over(search)
 }
+
+// An entry or a pause ends an attempt, but its word stays in the site's box. Rubbing that out
+// begins the next attempt with a piece of it. Someone who stops at the piece may have wanted it.
+fn Attempt.is_left_over(self, search: Search) -> Bool {
+  piece = search.word.text
+  not search.has_results
+    and piece == @searches[0].word.text
+    and is_shortened(@follows, piece)
+    and @searches.any(other => is_shortened(piece, other.word.text))
+}
+
+fn is_shortened(text: Str, to: Str) -> Bool { text.size > to.size and text.starts_with(to) }
 
 // Returns whether the visitor still had nothing, and hadn't yet given up, at that time.
 pub fn Attempt.is_open_at(self, at: Moment, window: Duration) -> Bool {
@@ -131,6 +146,8 @@ fn link_words(events: [Event], words: [Word], speller: Speller, window: Duration
     invariant every attempt in attempts { visit.has_run(attempt.searches) }
     invariant every attempt in attempts { visit.has_entries(attempt, index) }
 
+    invariant know_what_they_follow(attempts)
+
     // The prover finds this one by itself, but it's half of what linking promises.
     invariant every attempt in attempts { visit.is_chain(attempt.searches) }
     invariant every i in 1..attempts.size {
@@ -183,7 +200,12 @@ fn link_words(events: [Event], words: [Word], speller: Speller, window: Duration
         }
 
         prove if is_retry { visit.may_follow(attempts[latest].searches, search) }
-        if is_retry { attempts[latest].add_retry(search) } else { attempts.push(Attempt(search)) }
+        if is_retry {
+          attempts[latest].add_retry(search)
+        } else {
+          follows: Text = if latest >= 0 { attempts[latest].last_search().word.text } else { "" }
+          attempts.push(Attempt(search, follows))
+        }
 
         spec searches = attempts[attempts.size - 1].searches
         prove linking.is_typed_out(searches, searches.size - 1)

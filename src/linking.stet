@@ -15,6 +15,7 @@ pub spec fn Visit.is_linked_as(self, linked: [Attempt]) -> Bool {
     and (every attempt in linked {
       @has_run(attempt.searches) and @has_entries(attempt, @events.size)
     })
+    and know_what_they_follow(linked)
     // A search joins an attempt only if it's a quick retry, or on the way to one.
     and (every attempt in linked { @is_chain(attempt.searches) })
     // A beginning is never cut off from the longer search that would show it to be half typed.
@@ -122,6 +123,17 @@ pub spec fn Visit.is_covered_by(self, linked: [Attempt], until: Int) -> Bool {
 // The position of the last search in the first `count` attempts, or -1.
 spec fn end_of(linked: [Attempt], count: Int) -> Int {
   if linked.get(count - 1) is some(attempt) { attempt.last_search().position } else { -1 }
+}
+
+// Each attempt has the text of the search before it.
+pub spec fn know_what_they_follow(linked: [Attempt]) -> Bool {
+  every index, attempt in linked {
+    if index == 0 {
+      attempt.follows == ""
+    } else {
+      attempt.follows == linked[index - 1].last_search().word.text
+    }
+  }
 }
 
 // These are some of the visit's searches as they happened, with none left out between them.

@@ -88,12 +88,19 @@ pub fn judge(attempt: Attempt, dictionary: Dictionary, speller: Speller) -> Verd
   if is_familiar { :unconfirmed(miss.word) } else { :missing(miss.word) }
 }
 
-// No longer search in the attempt begins with the word, either as stored or as the rules spell it.
+// No longer search in the attempt begins with the word, either as stored or as the rules spell it,
+// and the visitor didn't just pass it while rubbing out the search before.
 // This calls none of the code's comparisons, so that it can't share their mistakes.
 spec fn is_whole(word: Word, attempt: Attempt) -> Bool {
-  every other in attempt.searches {
+  not is_passed(word, attempt) and every other in attempt.searches {
     not is_cut_short(word.text, other.word.text) and not is_cut_short(word.key, other.word.key)
   }
+}
+
+spec fn is_passed(word: Word, attempt: Attempt) -> Bool {
+  word.text == attempt.searches[0].word.text
+    and is_cut_short(word.text, attempt.follows)
+    and any other in attempt.searches { is_cut_short(other.word.text, word.text) }
 }
 
 spec fn is_cut_short(text: Str, longer: Str) -> Bool { longer.starts_with(text) and longer != text }
@@ -104,11 +111,12 @@ spec fn failed_whole(spelling: Str, attempt: Attempt) -> Bool {
   }
 }
 
-// The search failed, no other in the attempt goes on from it, and it didn't work when repeated.
+// The search failed, it's no part of a longer one, and it didn't work when repeated.
 spec fn is_unanswered(search: Search, attempt: Attempt) -> Bool {
   last = attempt.last_search()
   not search.has_results
     and not (last.has_results and last.word.text == search.word.text)
+    and not is_passed(search.word, attempt)
     and every other in attempt.searches { not goes_on_from(other.word, search.word) }
 }
 
