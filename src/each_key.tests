@@ -81,6 +81,11 @@ test "rubbing out a search after a pause or an entry lists none of its beginning
   expect listed("kaakaa? +61 kaaka? kaak? k kā kākā >kākā") == ["unconfirmed kaakaa 3"]
 }
 
+test "a retry that worked still counts once it's rubbed out" {
+  expect listed("marai? marae mara m t tiki >tiki") == ["unconfirmed marai 3"]
+  expect listed("family? family famil f").is_empty()
+}
+
 // README.md gives this as a limit.
 test "a word isn't counted if the first search that leaves it is like it, or like what's left" {
   expect listed(each("marai? maram? maramataka?", "marai? mara maram? maramataka?"))
