@@ -162,6 +162,11 @@ table Finished | steps: Str               | left: Str   | row: Str {
   unconfirmed  | "kaakaa?"                | "kaakaa"    | "unconfirmed kaakaa 3"
   corrected    | "whanau? whānau >whānau" | "whānau"    | "whanau>whānau 3/3"
   settled_for  | "tikitiki? tiki >tiki"   | "tiki"      | "missing tikitiki 3/3"
+  respelled    | "marai? marae"           | "marae"     | "unconfirmed marai 3"
+  translated   | "cofee? coffee"          | "coffee"    | "unconfirmed cofee 3"
+  shortened    | "tīkinaa? tīkina"        | "tīkina"    | "unconfirmed tīkinaa 3"
+  repeated     | "family? family"         | "family"    | ""
+  lost_again   | "marai? marae marai?"    | "marai"     | "missing marai 3/3"
   seen         | "whakapapa"              | "whakapapa" | ""
   opened       | "whakapapa >whakapapa"   | "whakapapa" | ""
 }
