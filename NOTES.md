@@ -26,9 +26,9 @@
 - Opening an entry ends an attempt. It counts only if the latest search had results, however long ago that was, and only the first ten entries do.
 - A search is half typed if it's the beginning of a longer one in its attempt, whichever came first. That goes by its letters as stored, or by the rules for macrons and doubled letters. Where those rules make the two the same, as with *kaaka* and *kaakaa*, the shorter is half typed if it failed, and a respelling if it had results.
 - An attempt's first search is also half typed if it failed, its letters begin the visit's search before it, and the attempt rubs out more of it. So rubbing out a word after an entry or a pause lists none of its beginnings.
-- A failed spelling is evidence for each opened headword that's spelled like it. If there's none, but the search that worked was spelled like it, it's evidence for the first one opened.
+- A failed spelling is evidence for each opened headword that's spelled like it. If there's none, but the search that they were opened from was spelled like it and wasn't half typed, it's evidence for the first one opened.
 - The editors' list decides what's a headword. Opening an entry that isn't on it is no evidence for a cross-reference.
-- A search that failed, and then ended its attempt by working unchanged, isn't counted.
+- A search that failed, and then ended its attempt by working unchanged, isn't counted. Here and in the next rule, it makes no difference if the last search is then rubbed out.
 - An attempt with no successful retry counts once, for its last whole failed search. That's unconfirmed if the rules match it with a headword, or if the attempt ended with results for a like spelling. Otherwise it's missing.
 - An unconfirmed spelling's `visits`, `gave_up` and `opened_instead` also cover the attempts at that very spelling that were judged missing. Those stay on the missing words too, and never make an unconfirmed row by themselves.
 - Missing spellings that match by the rules share a row, named for the commonest. A typo alone never joins rows.

@@ -41,6 +41,18 @@ fn Attempt.new(search: Search, follows: Str) -> Attempt {
 
 pub fn Attempt.last_search(self) -> read Search { @searches[@searches.size - 1] }
 
+// Returns the search that the visitor ended on, before any rubbing out.
+pub fn Attempt.last_typed(self) -> read Search {
+  claim @is_half_typed(@last_search()) or result == @last_search()
+
+  var typed = 0
+  for index, search in @searches {
+    if not search.is_half_of(@searches[typed].word) { typed = index }
+  }
+
+  @searches[typed]
+}
+
 // The longer search may have come first, since a site that searches at each key also sees a word
 // being rubbed out.
 pub fn Attempt.is_half_typed(self, search: Search) -> Bool {

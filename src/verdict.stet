@@ -59,7 +59,7 @@ pub fn judge(attempt: Attempt, dictionary: Dictionary, speller: Speller) -> Verd
           search.word.text == correction.spelling
             and is_unanswered(search, attempt)
             and (speller.are_alike(search.word, speller.word(correction.headword))
-              or ends_like(attempt, search.word, speller))
+              or is_respelling(attempt.last_search(), search.word, attempt, speller))
         }
       }
   }
@@ -71,9 +71,10 @@ pub fn judge(attempt: Attempt, dictionary: Dictionary, speller: Speller) -> Verd
     :settled => if last_miss(attempt) is some(word) { dictionary.has(word.text) } else { true }
     :missing(word) => last_miss(attempt) == word
       and dictionary.matches(word).is_empty()
-      and not ends_like(attempt, word, speller)
+      and not is_respelling(attempt.last_typed(), word, attempt, speller)
     :unconfirmed(word) => last_miss(attempt) == word
-      and (not dictionary.matches(word).is_empty() or ends_like(attempt, word, speller))
+      and (not dictionary.matches(word).is_empty()
+        or is_respelling(attempt.last_typed(), word, attempt, speller))
   }
 
   corrections = find_corrections(attempt, dictionary, speller)
@@ -83,8 +84,8 @@ pub fn judge(attempt: Attempt, dictionary: Dictionary, speller: Speller) -> Verd
   miss = attempt.searches.last_where(search => is_miss(search, attempt)) else return :settled
   if dictionary.has(miss.word.text) { return :settled }
 
-  is_familiar =
-    not dictionary.matches(miss.word).is_empty() or was_respelled(miss.word, attempt, speller)
+  is_familiar = not dictionary.matches(miss.word).is_empty()
+    or respells(attempt.last_typed(), miss.word, attempt, speller)
   if is_familiar { :unconfirmed(miss.word) } else { :missing(miss.word) }
 }
 
@@ -113,7 +114,7 @@ spec fn failed_whole(spelling: Str, attempt: Attempt) -> Bool {
 
 // The search failed, it's no part of a longer one, and it didn't work when repeated.
 spec fn is_unanswered(search: Search, attempt: Attempt) -> Bool {
-  last = attempt.last_search()
+  last = attempt.last_typed()
   not search.has_results
     and not (last.has_results and last.word.text == search.word.text)
     and not is_passed(search.word, attempt)
@@ -130,12 +131,11 @@ spec fn last_miss(attempt: Attempt) -> Word? {
   attempt.searches[index].word
 }
 
-// The attempt ends with results for a like spelling that isn't itself half typed.
-spec fn ends_like(attempt: Attempt, word: Word, speller: Speller) -> Bool {
-  last = attempt.last_search()
-  last.has_results
-    and speller.are_alike(word, last.word)
-    and every other in attempt.searches { not last.word.is_beginning_of(other.word) }
+// The retry had results for a like spelling, and isn't itself half typed.
+spec fn is_respelling(retry: Search, word: Word, attempt: Attempt, speller: Speller) -> Bool {
+  retry.has_results
+    and speller.are_alike(word, retry.word)
+    and every other in attempt.searches { not retry.word.is_beginning_of(other.word) }
 }
 
 // A spelling is evidence for a like entry. If a like search worked, it's evidence for some entry.
@@ -148,7 +148,7 @@ spec fn gives_credit(
 ) -> Bool {
   (not speller.are_alike(word, entry)
       or found.has(Correction { spelling: word.text, headword: entry.text }))
-    and (not ends_like(attempt, word, speller)
+    and (not is_respelling(attempt.last_search(), word, attempt, speller)
       or any correction in found { correction.spelling == word.text })
 }
 
@@ -156,17 +156,16 @@ spec fn gives_credit(
 fn is_miss(search: Search, attempt: Attempt) -> Bool {
   claim result == is_unanswered(search, attempt)
 
-  last = attempt.last_search()
+  last = attempt.last_typed()
   worked_later = last.has_results and last.word.text == search.word.text
   not search.has_results and not worked_later and not attempt.is_half_typed(search)
 }
 
-// Returns whether the attempt ended with results for another spelling of the whole word.
-fn was_respelled(word: Word, attempt: Attempt, speller: Speller) -> Bool {
-  claim result == ends_like(attempt, word, speller)
+// Returns whether the retry had results for another spelling of the whole word.
+fn respells(retry: Search, word: Word, attempt: Attempt, speller: Speller) -> Bool {
+  claim result == is_respelling(retry, word, attempt, speller)
 
-  last = attempt.last_search()
-  last.has_results and speller.are_alike(word, last.word) and not attempt.is_half_typed(last)
+  retry.has_results and speller.are_alike(word, retry.word) and not attempt.is_half_typed(retry)
 }
 
 fn find_corrections(
@@ -209,7 +208,14 @@ fn find_corrections(
     // Someone who settles for an unrelated entry still lacks their word. But the site may list a
     // word under a headword that the rules don't connect it with, as "tīkina" is under "tiki".
     var meant = entries.filter(entry => speller.are_alike(search.word, entry))
-    if meant.is_empty() and was_respelled(search.word, attempt, speller) { meant.push(first_entry) }
+    if meant.is_empty() and respells(attempt.last_search(), search.word, attempt, speller) {
+      meant.push(first_entry)
+    }
+
+    prove if is_respelling(attempt.last_search(), search.word, attempt, speller) {
+      not meant.is_empty()
+    }
+
     spec before = corrections
     for count, entry in meant {
       invariant every correction in before { corrections.has(correction) }
@@ -218,6 +224,11 @@ fn find_corrections(
       }
 
       corrections.push_unique(Correction { spelling, headword: entry.text })
+    }
+
+    prove meant.is_empty() or corrections.has(Correction { spelling, headword: meant[0].text })
+    prove every entry in entries {
+      gives_credit(corrections, search.word, entry, attempt, speller)
     }
   }
 
