@@ -86,6 +86,12 @@ test "a retry that worked still counts once it's rubbed out" {
   expect listed("family? family famil f").is_empty()
 }
 
+test "a typo that leaves a letter doubled is mended like any other" {
+  expect listed("whaapapa? whakapapa >whakapapa") == ["whaapapa>whakapapa 3/3"]
+  expect listed("roohiko? rooh? ro ror rorohiko?") == ["missing rorohiko 3/3"]
+  expect listed("keeruu? keeru? ke ker? kereruu?") == ["missing kereruu 3/3"]
+}
+
 // README.md gives this as a limit.
 test "a word isn't counted if the first search that leaves it is like it, or like what's left" {
   expect listed(each("marai? maram? maramataka?", "marai? mara maram? maramataka?"))
