@@ -142,6 +142,19 @@ test "under any rules, spellings compare as the README says" (
   }
 }
 
+// This doesn't go through the model, which could share a mistake in the order of the rules.
+test "whatever the other rules, one slip in a long word is a typo" (rules: Rules, start: Letters) {
+  speller = Rules { ..rules, typos: true }.speller()
+  word = start + [:t, :a, :k, :a, :t, :i]
+  for at in 0..u8(word.size) {
+    changes = Letter.all.flat_map(letter => [Edit.insert(at, letter), Edit.change(at, letter)])
+    for slip in changes + [:drop(at), :swap(at)] {
+      typed = written(edited(word, [slip]))
+      expect speller.are_alike(speller.word(typed), speller.word(written(word)))
+    }
+  }
+}
+
 test "a lookup finds just the headwords that the rules match" (
   rules: Rules,
   word: Letters,
