@@ -19,6 +19,7 @@
 - Queries and headwords are stored in lower case, with their spacing tidied and invisible characters removed. So entries that differ only by case are one headword.
 - Two dots over a vowel are compared as a macron.
 - An ending comes off only if it leaves at least three letters, and the last is a vowel.
+- A typo is one slip in either word as it's typed, or with its doubled letters merged. The five letters that it needs are counted with them merged.
 - No search is ever removed.
 - An event with the same visit, time and contents as another is a repeat. Different events with the same time keep the order in which they arrived.
 - A retry is a quick search in the same visit that respells, extends or shortens the word. The pause is measured from the search before, so a chain may last longer.

@@ -44,11 +44,13 @@ pub fn Speller.word(self, text: Str) -> Word {
   Word { text, key, forms }
 }
 
-fn Speller.key(self, text: Str) -> Text {
+fn Speller.key(self, text: Str) -> Text { @fold(text, merges_doubles: @doubled_letters) }
+
+fn Speller.fold(self, text: Str, merges_doubles: Bool) -> Text {
   var key = "", previous: Char? = none
   for c in text.chars {
     short = short_vowel(c)
-    is_doubled = @doubled_letters and previous == short and unicode.is_letter(c)
+    is_doubled = merges_doubles and previous == short and unicode.is_letter(c)
     if is_doubled { _ = key.pop() }
     is_long = is_doubled or c != short
     key.push_char(if is_long and not @macrons { long_vowel(short) } else { short })
@@ -100,12 +102,30 @@ pub fn Word.is_beginning_of(self, longer: Word) -> Bool {
 
 // Returns whether someone who typed one and then the other was probably after the same word.
 pub fn Speller.are_alike(self, a: Word, b: Word) -> Bool {
-  a.matches(b) or (@typos and differ_by_typo(a.key.char_list(), b.key.char_list()))
+  a.matches(b) or (@typos and @differ_by_typo(a, b))
 }
 
-// A typo adds, drops or changes one letter, or swaps two that are next to each other.
-fn differ_by_typo(a: [Char], b: [Char]) -> Bool {
-  if max(a.size, b.size) < min_letters_for_typo { return false }
+fn Speller.differ_by_typo(self, a: Word, b: Word) -> Bool {
+  (a_size, b_size) = (a.key.char_count(), b.key.char_count())
+  if max(a_size, b_size) < min_letters_for_typo { return false }
+  if (a_size - b_size).abs() > 2 { return false }  // A slip takes at most two letters from a key.
+
+  b_readings = @readings(b)
+  @readings(a).any(one => b_readings.any(other => are_one_slip_apart(one, other)))
+}
+
+// A doubled letter may be meant as one, or be left by a slip, as when "marama" loses its r.
+fn Speller.readings(self, word: Word) -> List<List<Char>> {
+  var readings: List<List<Char>> = [word.key.char_list()]
+  if readings[0].size < word.text.char_count() {
+    readings.push(@fold(word.text, merges_doubles: false).char_list())
+  }
+
+  readings
+}
+
+// A slip adds, drops or changes one letter, or swaps two that are next to each other.
+fn are_one_slip_apart(a: [Char], b: [Char]) -> Bool {
   start = a.common_prefix(b).size
   end = a[start..].common_suffix(b[start..]).size
   left = a[start..a.size - end]

@@ -131,8 +131,12 @@ test "under any rules, spellings compare as the README says" (
     expect first.key == a_sounds.join("")
     expect first.matches(second) == rules.are_matched(a, b)
 
-    is_typo =
-      rules.typos and max(a_sounds.size, b_sounds.size) >= 5 and is_one_slip(a_sounds, b_sounds)
+    unmerged = Rules { ..rules, doubled_letters: false }
+    is_slip = [a_sounds, unmerged.sounds(a)].any(one => {
+      [b_sounds, unmerged.sounds(b)].any(other => is_one_slip(one, other))
+    })
+
+    is_typo = rules.typos and max(a_sounds.size, b_sounds.size) >= 5 and is_slip
     expect speller.are_alike(first, second) == (rules.are_matched(a, b) or is_typo)
     expect speller.are_alike(second, first) == speller.are_alike(first, second)
 
