@@ -92,6 +92,11 @@ test "a typo that leaves a letter doubled is mended like any other" {
   expect listed("keeruu? keeru? ke ker? kereruu?") == ["missing kereruu 3/3"]
 }
 
+test "an ending comes off a word that ends in its first letter" {
+  policy = each(Policy { endings: ["ina"] }, Policy { macrons: false })
+  expect listed("tikiina? tiki >tiki", policy) == ["tikiina>tiki 3/3"]
+}
+
 // README.md gives this as a limit.
 test "a word isn't counted if the first search that leaves it is like it, or like what's left" {
   expect listed(each("marai? maram? maramataka?", "marai? mara maram? maramataka?"))
