@@ -159,6 +159,27 @@ test "whatever the other rules, one slip in a long word is a typo" (rules: Rules
   }
 }
 
+// An ending of one vowel is left out, since after the same vowel it only makes that long.
+test "whatever the other rules, a word matches itself with any ending" (
+  rules: Rules,
+  start: Letters,
+  rest: Letters,
+) {
+  for first in Letter.all {
+    ending = written([first, :t, :k] + rest)
+    speller = Speller(Policy {
+      macrons: rules.macrons,
+      doubled_letters: rules.doubled_letters,
+      endings: [ending],
+    })
+
+    for vowel in Letter.all.filter(letter => letter is not :k | :t) {
+      word = written(start + [:a, :k, vowel])
+      expect speller.word(word + ending).matches(speller.word(word))
+    }
+  }
+}
+
 test "a lookup finds just the headwords that the rules match" (
   rules: Rules,
   word: Letters,
