@@ -18,7 +18,7 @@
 ## Other rules
 - Queries and headwords are stored in lower case, with their spacing tidied and invisible characters removed. So entries that differ only by case are one headword.
 - Two dots over a vowel are compared as a macron.
-- An ending comes off only if it leaves at least three letters, and the last is a vowel.
+- An ending comes off only if it leaves at least three letters, and the last is a vowel. It may share that vowel, as in *tiki* + *ina*, unless the vowel is the whole ending.
 - A typo is one slip in either word as it's typed, or with its doubled letters merged. The five letters that it needs are counted with them merged.
 - No search is ever removed.
 - An event with the same visit, time and contents as another is a repeat. Different events with the same time keep the order in which they arrived.

@@ -17,7 +17,10 @@ pub type Word {
 }
   claim @forms.has(@key)
 
-pub type Speller { macrons: Bool, doubled_letters: Bool, typos: Bool, endings: List<Text> = [] }
+// How an ending shows in a key. If it has merged with the stem's last vowel, that's put back.
+data Ending { suffix: Text, last_vowel: Text = "" }
+
+pub type Speller { macrons: Bool, doubled_letters: Bool, typos: Bool, endings: List<Ending> = [] }
 
 pub fn Speller.new(policy: Policy) -> Speller {
   speller = Speller {
@@ -26,7 +29,23 @@ pub fn Speller.new(policy: Policy) -> Speller {
     typos: policy.typos,
   }
 
-  Speller { ..speller, endings: policy.endings.map(ending => speller.key(normalize(ending))) }
+  Speller {
+    ..speller,
+    endings: policy.endings.flat_map(text => speller.ways_to_end(normalize(text))),
+  }
+}
+
+// "tiki" + "ina" has a doubled letter. But an ending of one vowel would only make that vowel long.
+fn Speller.ways_to_end(self, ending: Str) -> List<Ending> {
+  suffix = @key(ending)
+  var ways: List<Ending> = [Ending { suffix }]
+  if @doubled_letters and suffix.char_list() is [first, _, ..] and is_vowel(first) {
+    for vowel in [short_vowel(first), long_vowel(first)] {
+      ways.push_unique(Ending { suffix: @key("{vowel}{ending}"), last_vowel: @key("{vowel}") })
+    }
+  }
+
+  ways
 }
 
 // `text` has to be normalized already.
@@ -38,7 +57,8 @@ pub fn Speller.word(self, text: Str) -> Word {
   // Every stem is kept, since "arahia" could be "arahi" + "a" or "ara" + "hia".
   var forms: List<Text> = [key]
   for ending in @endings {
-    if key.strip_suffix(ending) is some(stem) and is_stem(stem) { forms.push_unique(stem) }
+    stem = (key.strip_suffix(ending.suffix) else continue) + ending.last_vowel
+    if is_stem(stem) { forms.push_unique(stem) }
   }
 
   Word { text, key, forms }
@@ -79,11 +99,12 @@ table long_vowel(c: Char) -> Char {
   else => c
 }
 
+fn is_vowel(c: Char) -> Bool { short_vowel(c) is 'a' | 'e' | 'i' | 'o' | 'u' }
+
 // Every Māori word ends in a vowel.
 fn is_stem(text: Str) -> Bool {
   letters = text.char_list()
-  letters.size >= min_stem_letters
-    and short_vowel(letters[letters.size - 1]) is 'a' | 'e' | 'i' | 'o' | 'u'
+  letters.size >= min_stem_letters and is_vowel(letters[letters.size - 1])
 }
 
 // Returns whether the two differ only in macrons, doubled letters and endings.

@@ -55,15 +55,16 @@ fn Rules.sounds(self, letters: [Letter]) -> List<Text> {
   })
 }
 
-// The word, and each part of three or more sounds that ends in a vowel and is followed by an
-// ending.
+// The word, and each shorter one of three or more sounds that ends in a vowel, and sounds like it
+// when an ending is added.
 fn Rules.stems(self, letters: [Letter]) -> List<List<Text>> {
   sounds = @sounds(letters)
   var stems: List<List<Text>> = [sounds]
   for cut in 3..sounds.size {
-    if sounds[cut - 1] is not "k" | "t"
-        and endings.any(ending => @sounds(ending) == sounds[cut..]) {
-      stems.push(copy sounds[..cut])
+    for last in Letter.all.filter(letter => letter is not :k | :t) {
+      if endings.any(ending => @sounds([last] + ending) == sounds[cut - 1..]) {
+        stems.push(sounds[..cut - 1] + @sounds([last]))
+      }
     }
   }
 
