@@ -144,9 +144,27 @@ def check_longest_retyping():
     assert (suggested["total"], unconfirmed["total"]) == (0, 0)
 
 
+WIDE = "😀😁" * 98  # the most bytes that a search can have, with room for four more letters
+
+
+def check_repeated_search():
+    """A script that repeats one search to the end of a few visits doesn't stop the lists."""
+    call("POST", "/headwords", {"headwords": ["kai"]})
+    for visit in map(str, range(25)):
+        post_events([
+            *(event("search", visit, second, query=WIDE + "ko", results=0) for second in range(4998)),
+            event("search", visit, 4998, query=WIDE + "ka", results=1),
+            event("open", visit, 4999, headword="kai"),
+        ])
+
+    assert [row["visits"] for row in call("GET", "/cross-references")["items"]] == [25]
+
+
 with server("busy"):
     check_busy_site()
 with server("largest"):
     check_largest_requests()
 with server("retyping"):
     check_longest_retyping()
+with server("repeated"):
+    check_repeated_search()
