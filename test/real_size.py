@@ -11,6 +11,7 @@ import json
 import os
 import subprocess
 import time
+import timeit
 import urllib.error
 import urllib.request
 
@@ -95,6 +96,14 @@ def check_busy_site():
         assert {row["visits"] for row in page["items"]} == {VISITS // 3000}
 
 
+def reflected(size):
+    """Counts so that each number differs from the last in one digit, which makes it a retry."""
+    numbers = [0]
+    for place in (1, 10, 100, 1000):
+        numbers = [digit * place + n for digit in range(10) for n in numbers[::(-1) ** digit]]
+    return numbers[:size]
+
+
 def check_largest_requests():
     def longest(number):
         return "kāpu" * 48 + f"{number:08}"
@@ -103,12 +112,8 @@ def check_largest_requests():
     call("POST", "/headwords", {"headwords": [longest(10_000 + number) for number in range(5000)]})
     assert len(call("GET", "/headwords?limit=1000")["headwords"]) == 1000
 
-    # In a reflected count, each number differs from the last in one digit, so it's a retry.
     def chain(visit, size):
-        numbers = [0]
-        for place in (1, 10, 100, 1000):
-            numbers = [digit * place + n for digit in range(10) for n in numbers[::(-1) ** digit]]
-        return [event("search", visit, 0, query=longest(n), results=0) for n in numbers[:size]]
+        return [event("search", visit, 0, query=longest(n), results=0) for n in reflected(size)]
 
     # Two full visits, each a single attempt with every event at the same instant.
     failing, succeeding = "f" * 100, "s" * 100
@@ -160,11 +165,49 @@ def check_repeated_search():
     assert [row["visits"] for row in call("GET", "/cross-references")["items"]] == [25]
 
 
+def check_cost_of_judging():
+    """However a long attempt goes and ends, it costs about as much as that many short ones."""
+    call("POST", "/headwords", {"headwords": ["kai", WIDE + "ka"]})
+    days = itertools.count()
+
+    def seconds_to_list(failures, found_by=None, opened=None):
+        day = next(days)
+        visit, second = str(day), day * 86400
+        events = [event("search", visit, second, query=query, results=0) for query in failures]
+        if found_by:
+            events.append(event("search", visit, second, query=found_by, results=1))
+        if opened:
+            events.append(event("open", visit, second, headword=opened))
+        for place, sent in enumerate(events):
+            sent["at"] = f"{sent['at'][:19]}.{place:06}Z"
+        post_events(events)
+
+        date = events[0]["at"][:10]
+        return min(timeit.repeat(lambda: call("GET", f"/missing-words?from={date}&to={date}"), number=1, repeat=3))
+
+    size = 4998
+    usual = seconds_to_list(f"{n:04}{WIDE[4:]}{n:04}" for n in range(size))
+    attempts = {
+        "repeats": [WIDE + "ko"] * size,
+        "typos": [f"{WIDE}{n:04}" for n in reflected(size)],
+        "half typed": [WIDE + "k"] * (size - 1) + [WIDE + "ko"],
+        "rubbed out": [WIDE + "ko"] + [WIDE + "k"] * (size - 1),
+    }
+    for name, failures in attempts.items():
+        last = failures[-1]
+        for ending in [(), (last[:-1] + "e",), (last[:-1],), (last[:-1] + "e", "kai"), (last[:-1] + "e", WIDE + "ka")]:
+            ratio = seconds_to_list(failures, *ending) / usual
+            print(f"{name}: {ratio:.1f} times as long", flush=True)
+            assert ratio < 15, name
+
+
 with server("busy"):
     check_busy_site()
 with server("largest"):
     check_largest_requests()
 with server("retyping"):
     check_longest_retyping()
+with server("judging"):
+    check_cost_of_judging()
 with server("repeated"):
     check_repeated_search()
