@@ -1,4 +1,5 @@
 // Links a visit's searches into attempts to find one word.
+import ./beginnings { Beginnings, is_shortened }
 import ./event { Event }
 import ./linking { Visit, aim_of, is_retry_of, know_what_they_follow }
 import ./retyping
@@ -18,7 +19,7 @@ pub data Search {
 // results, it may be the respelling that worked.
 fn Search.is_half_of(self, longer: Word) -> Bool {
   if @word.is_beginning_of(longer) { return true }
-  not @has_results and @word.text != longer.text and longer.text.starts_with(@word.text)
+  not @has_results and is_shortened(longer.text, @word.text)
 }
 
 pub type Attempt {
@@ -56,20 +57,53 @@ pub fn Attempt.last_typed(self) -> read Search {
 // The longer search may have come first, since a site that searches at each key also sees a word
 // being rubbed out.
 pub fn Attempt.is_half_typed(self, search: Search) -> Bool {
-  @searches.any(other => search.is_half_of(other.word)) or @is_left_over(search)
+  @searches.any(other => search.is_half_of(other.word))
+    or (not search.has_results and @left_over() == search.word.text)
+}
+
+// Asking `is_half_typed` of each search would take seconds for the longest attempts.
+pub fn Attempt.whole_failures(self) -> List<Search> {
+  claim identical(
+    result,
+    @searches.filter(search => not search.has_results and not @is_half_typed(search)),
+  )
+
+  texts = Beginnings(@searches.map(search => search.word.text[..]))
+  keys = Beginnings(@searches.map(search => search.word.key[..]))
+  left_over = @left_over()
+  prove every search in @searches {
+    texts.has(search.word.text)
+      == any other in @searches { is_shortened(other.word.text, search.word.text) }
+  }
+
+  prove every search in @searches {
+    keys.has(search.word.key)
+      == any other in @searches { is_shortened(other.word.key, search.word.key) }
+  }
+
+  prove every search in @searches {
+    search.has_results
+      or @is_half_typed(search)
+        == (texts.has(search.word.text)
+          or keys.has(search.word.key)
+          or left_over == search.word.text)
+  }
+
+  @searches.filter(search => {
+    not search.has_results
+      and not texts.has(search.word.text)
+      and not keys.has(search.word.key)
+      and left_over != search.word.text
+  })
 }
 
 // An entry or a pause ends an attempt, but its word stays in the site's box. Rubbing that out
 // begins the next attempt with a piece of it. Someone who stops at the piece may have wanted it.
-fn Attempt.is_left_over(self, search: Search) -> Bool {
-  piece = search.word.text
-  not search.has_results
-    and piece == @searches[0].word.text
-    and is_shortened(@follows, piece)
-    and @searches.any(other => is_shortened(piece, other.word.text))
+fn Attempt.left_over(self) -> Str? {
+  piece = @searches[0].word.text
+  if not is_shortened(@follows, piece) { return none }
+  if @searches.any(other => is_shortened(piece, other.word.text)) { piece } else { none }
 }
-
-fn is_shortened(text: Str, to: Str) -> Bool { text.size > to.size and text.starts_with(to) }
 
 // Returns whether the visitor still had nothing, and hadn't yet given up, at that time.
 pub fn Attempt.is_open_at(self, at: Moment, window: Duration) -> Bool {

@@ -1,5 +1,6 @@
 // Compares spellings by the editors' rules.
 import unicode
+import ./beginnings { is_shortened }
 import ./policy { Policy }
 import ./typed { normalize }
 
@@ -118,7 +119,7 @@ pub fn Word.starts_with(self, start: Word) -> Bool {
 // Returns whether this could be `longer` half typed. "pa" isn't a beginning of "paa" while the
 // rules make them two spellings of one whole word.
 pub fn Word.is_beginning_of(self, longer: Word) -> Bool {
-  @key != longer.key and longer.starts_with(self)
+  is_shortened(longer.key, @key) or (is_shortened(longer.text, @text) and @key != longer.key)
 }
 
 // Returns whether someone who typed one and then the other was probably after the same word.

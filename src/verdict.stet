@@ -77,15 +77,17 @@ pub fn judge(attempt: Attempt, dictionary: Dictionary, speller: Speller) -> Verd
         or is_respelling(attempt.last_typed(), word, attempt, speller))
   }
 
-  corrections = find_corrections(attempt, dictionary, speller)
+  misses = find_misses(attempt)
+  corrections = find_corrections(attempt, misses, dictionary, speller)
   if not corrections.is_empty() { return :corrected(corrections) }
 
   // The last try is the likeliest to have had its slips mended.
-  miss = attempt.searches.last_where(search => is_miss(search, attempt)) else return :settled
+  miss = misses.last() else return :settled
   if dictionary.has(miss.word.text) { return :settled }
 
+  last = attempt.last_typed()
   is_familiar = not dictionary.matches(miss.word).is_empty()
-    or respells(attempt.last_typed(), miss.word, attempt, speller)
+    or (worked(last, attempt) and speller.are_alike(miss.word, last.word))
   if is_familiar { :unconfirmed(miss.word) } else { :missing(miss.word) }
 }
 
@@ -116,14 +118,8 @@ spec fn failed_whole(spelling: Str, attempt: Attempt) -> Bool {
 spec fn is_unanswered(search: Search, attempt: Attempt) -> Bool {
   last = attempt.last_typed()
   not search.has_results
+    and is_whole(search.word, attempt)
     and not (last.has_results and last.word.text == search.word.text)
-    and not is_passed(search.word, attempt)
-    and every other in attempt.searches { not goes_on_from(other.word, search.word) }
-}
-
-spec fn goes_on_from(longer: Word, word: Word) -> Bool {
-  is_cut_short(word.key, longer.key)
-    or (longer.text.starts_with(word.text) and (longer.text != word.text or longer.key != word.key))
 }
 
 spec fn last_miss(attempt: Attempt) -> Word? {
@@ -131,11 +127,14 @@ spec fn last_miss(attempt: Attempt) -> Word? {
   attempt.searches[index].word
 }
 
+spec fn is_whole_success(retry: Search, attempt: Attempt) -> Bool {
+  retry.has_results
+    and every other in attempt.searches { not retry.word.is_beginning_of(other.word) }
+}
+
 // The retry had results for a like spelling, and isn't itself half typed.
 spec fn is_respelling(retry: Search, word: Word, attempt: Attempt, speller: Speller) -> Bool {
-  retry.has_results
-    and speller.are_alike(word, retry.word)
-    and every other in attempt.searches { not retry.word.is_beginning_of(other.word) }
+  is_whole_success(retry, attempt) and speller.are_alike(word, retry.word)
 }
 
 // A spelling is evidence for a like entry. If a like search worked, it's evidence for some entry.
@@ -152,34 +151,79 @@ spec fn gives_credit(
       or any correction in found { correction.spelling == word.text })
 }
 
-// A search that worked when it was simply repeated wasn't at fault.
-fn is_miss(search: Search, attempt: Attempt) -> Bool {
-  claim result == is_unanswered(search, attempt)
-
-  last = attempt.last_typed()
-  worked_later = last.has_results and last.word.text == search.word.text
-  not search.has_results and not worked_later and not attempt.is_half_typed(search)
+// The correction goes from one of the misses to an opened headword that it's evidence for.
+spec fn is_earned(
+  correction: Correction,
+  misses: [Search],
+  attempt: Attempt,
+  dictionary: Dictionary,
+  speller: Speller,
+) -> Bool {
+  Correction { spelling, headword } = correction
+  not dictionary.has(spelling)
+    and dictionary.has(headword)
+    and attempt.opened.has(headword)
+    and any miss in misses {
+      miss.word.text == spelling
+        and (speller.are_alike(miss.word, speller.word(headword))
+          or is_respelling(attempt.last_search(), miss.word, attempt, speller))
+    }
 }
 
-// Returns whether the retry had results for another spelling of the whole word.
-fn respells(retry: Search, word: Word, attempt: Attempt, speller: Speller) -> Bool {
-  claim result == is_respelling(retry, word, attempt, speller)
+// A search that worked when it was simply repeated wasn't at fault.
+fn find_misses(attempt: Attempt) -> List<Search> {
+  claim identical(result, attempt.searches.filter(search => is_unanswered(search, attempt)))
 
-  retry.has_results and speller.are_alike(word, retry.word) and not attempt.is_half_typed(retry)
+  last = attempt.last_typed()
+  prove every search in attempt.searches {
+    search.has_results or attempt.is_half_typed(search) != is_whole(search.word, attempt)
+  }
+
+  var misses = attempt.whole_failures()
+  misses.retain(search => not (last.has_results and last.word.text == search.word.text))
+  proof filter_twice(
+    attempt.searches,
+    search => not search.has_results and not attempt.is_half_typed(search),
+    search => not (last.has_results and last.word.text == search.word.text),
+    search => is_unanswered(search, attempt),
+  )
+
+  misses
+}
+
+proof fn filter_twice(
+  searches: [Search],
+  first: fn(Search) -> Bool,
+  second: fn(Search) -> Bool,
+  both: fn(Search) -> Bool,
+) {
+  require every search in searches { both(search) == (first(search) and second(search)) }
+  claim identical(searches.filter(first).filter(second), searches.filter(both))
+
+  if not searches.is_empty() {
+    filter_twice(searches[..searches.size - 1], first, second, both)
+  }
+}
+
+// Returns whether the retry had results, and wasn't half typed.
+fn worked(retry: Search, attempt: Attempt) -> Bool {
+  claim result == is_whole_success(retry, attempt)
+
+  retry.has_results and not attempt.is_half_typed(retry)
 }
 
 fn find_corrections(
   attempt: Attempt,
+  misses: [Search],
   dictionary: Dictionary,
   speller: Speller,
 ) -> List<Correction> {
   // Trying the same spelling again adds no evidence.
   claim result.all_distinct(correction => correction)
-  claim every search in attempt.searches {
+  claim every correction in result { is_earned(correction, misses, attempt, dictionary, speller) }
+  claim every search in misses {
     every headword in attempt.opened {
-      if is_unanswered(search, attempt)
-          and not dictionary.has(search.word.text)
-          and dictionary.has(headword) {
+      if not dictionary.has(search.word.text) and dictionary.has(headword) {
         gives_credit(result, search.word, speller.word(headword), attempt, speller)
       }
     }
@@ -187,28 +231,34 @@ fn find_corrections(
 
   entries = attempt.opened.filter(text => dictionary.has(text)).map(text => speller.word(text))
   first_entry = entries.first() else return []
+  found_by = attempt.last_search()
+  is_found_whole = worked(found_by, attempt)
 
-  var corrections = List<Correction>()
+  var corrections = Set<Correction>()
   prove every headword in attempt.opened {
     if dictionary.has(headword) { entries.has(speller.word(headword)) }
   }
 
-  for done, search in attempt.searches {
-    invariant every earlier in attempt.searches[..done] {
+  for done, search in misses {
+    invariant every correction in corrections {
+      is_earned(correction, misses, attempt, dictionary, speller)
+    }
+
+    invariant every earlier in misses[..done] {
       every entry in entries {
-        if is_unanswered(earlier, attempt) and not dictionary.has(earlier.word.text) {
-          gives_credit(corrections, earlier.word, entry, attempt, speller)
+        if not dictionary.has(earlier.word.text) {
+          gives_credit(corrections.keys(), earlier.word, entry, attempt, speller)
         }
       }
     }
 
     spelling = search.word.text
-    if dictionary.has(spelling) or not is_miss(search, attempt) { continue }
+    if dictionary.has(spelling) { continue }
 
     // Someone who settles for an unrelated entry still lacks their word. But the site may list a
     // word under a headword that the rules don't connect it with, as "tīkina" is under "tiki".
     var meant = entries.filter(entry => speller.are_alike(search.word, entry))
-    if meant.is_empty() and respells(attempt.last_search(), search.word, attempt, speller) {
+    if meant.is_empty() and is_found_whole and speller.are_alike(search.word, found_by.word) {
       meant.push(first_entry)
     }
 
@@ -216,21 +266,30 @@ fn find_corrections(
       not meant.is_empty()
     }
 
-    spec before = corrections
-    for count, entry in meant {
-      invariant every correction in before { corrections.has(correction) }
-      invariant every credited in meant[..count] {
-        corrections.has(Correction { spelling, headword: credited.text })
-      }
-
-      corrections.push_unique(Correction { spelling, headword: entry.text })
+    prove every entry in meant {
+      is_earned(Correction { spelling, headword: entry.text }, misses, attempt, dictionary, speller)
     }
 
-    prove meant.is_empty() or corrections.has(Correction { spelling, headword: meant[0].text })
+    spec before = corrections.keys()
+    for count, entry in meant {
+      invariant every correction in corrections {
+        is_earned(correction, misses, attempt, dictionary, speller)
+      }
+
+      invariant every correction in before { corrections.keys().has(correction) }
+      invariant every credited in meant[..count] {
+        corrections.keys().has(Correction { spelling, headword: credited.text })
+      }
+
+      _ = corrections.add(Correction { spelling, headword: entry.text })
+    }
+
+    prove meant.is_empty()
+      or corrections.keys().has(Correction { spelling, headword: meant[0].text })
     prove every entry in entries {
-      gives_credit(corrections, search.word, entry, attempt, speller)
+      gives_credit(corrections.keys(), search.word, entry, attempt, speller)
     }
   }
 
-  corrections
+  corrections.keys()
 }
