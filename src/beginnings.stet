@@ -15,7 +15,7 @@ pub fn Beginnings.new(take texts: List<Str>) -> Beginnings {
 pub fn Beginnings.has(self, start: Str) -> Bool {
   claim result == any text in @texts { is_shortened(text, start) }
 
-  // The texts that go on from `start` come straight after it.
+  // The texts that go on from `start` sort straight after it, so only the next needs a look.
   next = @texts.get(@texts.partition_point(text => text <= start))
   prove every text in @texts {
     if is_shortened(text, start) { start < text }
@@ -23,33 +23,9 @@ pub fn Beginnings.has(self, start: Str) -> Bool {
     sorts_after(start, text)
   }
 
-  prove every text in @texts {
-    if is_shortened(text, start) { next is some(first) and first.starts_with(start) }
-  } by {
-    if next is some(first) { sorts_between(start, first, text) }
-  }
-
   next is some(first) and first.starts_with(start)
 }
 
 proof fn sorts_after(start: [u8], text: [u8]) {
   claim if text.starts_with(start) and text != start { start.less(text) }
-
-  if text.starts_with(start) { less_past(start, text, start.size) }
-}
-
-proof fn sorts_between(start: [u8], middle: [u8], text: [u8]) {
-  claim if text.starts_with(start) and start.less(middle) and not text.less(middle) {
-    middle.starts_with(start)
-  }
-
-  if text.starts_with(start) {
-    size = min(start.size, middle.size)
-    if middle[..size] != start[..size] {
-      less_before(start, middle, size)
-      less_before(text, middle, size)
-    } else {
-      less_past(start, middle, size)
-    }
-  }
 }

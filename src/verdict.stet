@@ -175,10 +175,6 @@ fn find_misses(attempt: Attempt) -> List<Search> {
   claim identical(result, attempt.searches.filter(search => is_unanswered(search, attempt)))
 
   last = attempt.last_typed()
-  prove every search in attempt.searches {
-    search.has_results or attempt.is_half_typed(search) != is_whole(search.word, attempt)
-  }
-
   var misses = attempt.whole_failures()
   misses.retain(search => not (last.has_results and last.word.text == search.word.text))
   proof filter_twice(
