@@ -1,6 +1,11 @@
 # Notes
 
 ## Open questions
+- **Is a beginning half typed if the visitor stops at it?** No, since it may be a word that they wanted. *roroh* counts as missing if they wait over `retry_seconds` before typing on to *rorohiko*. So does *whakapap*, if they read the entry for *whakapapa* and rub out just one letter. Dropping those would also drop *kiri* before *kiriata*, and *tuhi* after *tuhia*.
+- **Does a state that's passed while editing the middle of a word count?** Yes. On a site that searches at each key, *whanau*, *whnau*, *whānau* makes *whnau* evidence too. And a second slip while retyping, as in *whskapapa*, *wh*, *whe*, *wh*, *whakapapa*, leaves the first a missing word. Both could be left out by a looser rule, which would lose some real words.
+- **If an attempt's last failed search has since been written, do its earlier ones count?** No. Someone who tried *kēkē* and then *keke* counts for nothing once *keke* is a headword. They could count toward *kēkē* as unconfirmed, but so would every mended typo of a new entry.
+- **Should an ending with a hyphen be refused?** It's accepted and taken literally, so *-tia* doesn't come off *kōrerotia*. It could be refused, or lose its hyphen.
+- **Should editors be able to drop a flood of searches?** They can't, and it's left to the site to limit its visitors. README.md says how large a flood stops the lists for its day.
 - **Has someone arrived at a like spelling if they type on past it, into a different word?** No, unless they then open the like entry. Someone who rubs out *kaute* and passes *koute* on the way to *kouteka* counts toward both words. But if the first search that leaves the old word is already like it, or like what was left of it, that's a plain retry. So *marai*, *mara*, *maram*, *maramataka* is one attempt, since it can't be told from a slip that was mended at once.
 - **When a word is retyped, does the pause before opening its entry count?** Yes. If it's over `retry_seconds`, the entry counts for the latest search, but doesn't join that to the one that was rubbed out.
 - **Does a receipt let the site see searches?** Only ones that it already knows. `repeated` confirms an event if its visit, time and contents are all sent again, and a 409 says that a visit is full. Nothing else about the stored searches reaches the site.
@@ -13,7 +18,7 @@
 5. We're never told to write a word that we already have, or to point to an entry that we don't have.
 6. A search that the service accepted is never lost, and sending it again never counts it twice.
 7. Only editors can see what people searched for, or change the headwords and the rules. The site is told only whether the events that it sends are repeats, or would overfill a visit.
-8. Someone who gives up on a missing word and types a different one still counts toward the first, unless the first search that leaves it is spelled like it, or like what was left of it.
+8. Someone who gives up on a missing word and types a different one still counts toward the first, unless the first search that leaves it is spelled like it, or like what was left of it. README.md gives the cases in which the first is taken for half typed.
 
 ## Other rules
 - Queries and headwords are stored in lower case, with their spacing tidied and invisible characters removed. So entries that differ only by case are one headword.
