@@ -1,7 +1,7 @@
 # Notes
 
 ## Open questions
-- **Is a beginning half typed if the visitor stops at it?** No, since it may be a word that they wanted. *roroh* counts as missing if they wait over `retry_seconds` before typing on to *rorohiko*. So does *whakapap*, if they read the entry for *whakapapa* and rub out just one letter. Dropping those would also drop *kiri* before *kiriata*, and *tuhi* after *tuhia*.
+- **Is a beginning half typed if a pause or an entry parts it from the longer search?** Not if the visitor stops at it, since it may be a word that they wanted. *roroh* counts as missing if they wait over `retry_seconds` before typing on to *rorohiko*. So does *whakapap*, if they read the entry for *whakapapa* and rub out just one letter. Dropping those would also drop *kiri* before *kiriata*, and *tuhi* after *tuhia*.
 - **Does a state that's passed while editing the middle of a word count?** Yes. On a site that searches at each key, *whanau*, *whnau*, *whānau* makes *whnau* evidence too. And a second slip while retyping, as in *whskapapa*, *wh*, *whe*, *wh*, *whakapapa*, leaves the first a missing word. Both could be left out by a looser rule, which would lose some real words.
 - **If an attempt's last failed search has since been written, do its earlier ones count?** No. Someone who tried *kēkē* and then *keke* counts for nothing once *keke* is a headword. They could count toward *kēkē* as unconfirmed, but so would every mended typo of a new entry.
 - **Should an ending with a hyphen be refused?** It's accepted and taken literally, so *-tia* doesn't come off *kōrerotia*. It could be refused, or lose its hyphen.
