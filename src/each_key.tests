@@ -220,3 +220,32 @@ test "a beginning of the search before still counts if the visitor stops at it" 
   steps = each("rorohi?", "rorohi? +61 ror? r", "r ror? rorohi? ror? r", "ror? rorohi? r")
   expect listed("{before} {steps}") == ["missing rorohi 3/3"]
 }
+
+test "a macron that's added in place is a retry, and what's in the box in between isn't listed" {
+  (steps, row) = each(
+    ("tane? tne? tāne >tāne", "tane>tāne 3/3"),
+    ("whanau? whnau? whānau >whānau", "whanau>whānau 3/3"),
+    ("paua? pua pāua >pāua", "paua>pāua 3/3"),
+  )
+  expect listed(steps) == [row]
+  suggested = cross_references.ranked(thrice(steps))[0]
+  expect suggested.gave_up == 0 and suggested.evidence.map(retry => retry.searches) == [3, 3, 3]
+}
+
+test "a missing word whose macron is added in place counts once" {
+  expect listed("paho? pho? pāho?") == ["missing pāho 3/3"]
+  spellings = missing_words.ranked(thrice("paho? pho? pāho?"))[0].spellings
+  expect spellings.map(spelling => copy spelling.text) == ["pāho"]
+}
+
+test "letters can be changed in place one after another" {
+  expect listed("ropu? rpu? rōpu? rōp rōpū >rōpū") == ["ropu>rōpū 3/3", "rōpu>rōpū 3/3"]
+}
+
+test "a change in place is no retry if it's unlike, unfinished, slow or parted by an entry" {
+  expect listed("mara? mra? mira?") == ["missing mara 3/3", "missing mira 3/3", "missing mra 3/3"]
+  steps = each("tane? tne?", "tane? tne? +61 tāne >tāne", "tane? +61 tne? tāne >tāne")
+  expect listed(steps) == ["missing tne 3/3", "unconfirmed tane 3"]
+  expect listed("paua? pua >pua pāua >pāua") == ["unconfirmed paua 3"]
+  expect unconfirmed.ranked(thrice("paua? pua >pua pāua >pāua"))[0].gave_up == 3
+}

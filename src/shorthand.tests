@@ -25,7 +25,8 @@ pub fn visit(steps: Str) -> List<Event> {
 }
 
 pub const headwords: List<Text> = [
-  "kaka", "kākā", "keke", "kōrero", "marae", "roro", "tiki", "whakapapa", "whānau",
+  "kaka", "kākā", "keke", "kōrero", "marae", "pāua", "pua", "rōpū", "roro", "tāne", "tiki",
+  "whakapapa", "whānau",
 ]
 
 // Returns a State that has those headwords and these visits, which each begin on day 0.
