@@ -3,7 +3,9 @@ import ./cross_references
 import ./missing_words
 import ./policy { Policy }
 import ./shorthand { day, headwords, state_with }
+import ./spelling { Speller }
 import ./survey { Survey }
+import ./typed { normalize }
 import ./unconfirmed
 
 // Three visits take these steps, a second apart unless a pause is given.
@@ -248,4 +250,45 @@ test "a change in place is no retry if it's unlike, unfinished, slow or parted b
   expect listed(steps) == ["missing tne 3/3", "unconfirmed tane 3"]
   expect listed("paua? pua >pua pāua >pāua") == ["unconfirmed paua 3"]
   expect unconfirmed.ranked(thrice("paua? pua >pua pāua >pāua"))[0].gave_up == 3
+}
+
+// Some are headwords, and some have a word of one letter, whose space is tidied away without it.
+const meant_words: List<Text> = headwords + ["pāho", "rorohiko", "kereruu", "ā ara", "mō ā mua"]
+
+table Key  | text: Str {
+  a        | "a"
+  long_a   | "ā"
+  o        | "o"
+  long_o   | "ō"
+  dotted_u | "ü"
+  k        | "k"
+}
+
+data Step { has_results: Bool, pause: Pause }
+
+fn Step.search(self, query: Str) -> Text {
+  "+{@pause} {normalize(query).replace(" ", "_")}{if @has_results { "" } else { "?" }}"
+}
+
+test "changing any letter in place for a like spelling counts as going straight there" (
+  rules: (Bool, Bool, Bool),
+  which: u8,
+  wrong: Key,
+  steps: [Step; 3],
+  opens: Bool,
+) {
+  policy = Policy { macrons: rules.0, doubled_letters: rules.1, typos: rules.2 }
+  speller = Speller(policy)
+  meant = meant_words[which % meant_words.size]
+  ending = if opens { ">{meant.replace(" ", "_")}" } else { "" }
+  letters = meant.char_list().map(c => "{c}")
+  for at in 0..letters.size {
+    (before, after) = (letters[..at].join(""), letters[at + 1..].join(""))
+    slip = before + wrong.text + after
+    if not speller.are_alike(speller.word(slip), speller.word(meant)) { continue }
+
+    (first, third) = (steps[0].search(slip), steps[2].search(meant))
+    expect listed("{first} {steps[1].search(before + after)} {third} {ending}", policy)
+      == listed("{first} {third} {ending}", policy)
+  }
 }

@@ -6,10 +6,10 @@ import ./state { State }
 import ./survey { Survey }
 
 // In "kaka? kākā >kākā +90 kea?", a search fails, one has results, an entry is opened, 90 seconds
-// pass and another search fails.
+// pass and another search fails. A space in a search is written as "_".
 pub fn visit(steps: Str) -> List<Event> {
   var events = List<Event>(), at = Moment.epoch()
-  for step in steps.words() {
+  for step in steps.words().map(word => word.replace("_", " ")) {
     if step.strip_prefix("+") is some(seconds) {
       at += Duration.from_seconds(seconds.to_int() else panic("a pause is a number of seconds"))
     } else if step.strip_prefix(">") is some(headword) {
