@@ -1,8 +1,10 @@
 # Notes
 
 ## Open questions
+- **Is it a change in place if the visitor was rubbing out a longer word?** No, if they type on from the end of what's left. Someone who gives up on *whakapono* for *whakatika* passes *whakap*, *whaka*, *whakat*, which fit the rule for a change in place. Joining those would lose *whakapono*, and any other word that's rubbed out to four or more letters and typed on from. So rule 8 wins, and *whakat* starts a new attempt. Neither *whakap* nor *whaka* is listed.
+- **Does an entry that no search found part a change in place?** Yes, any opened entry does, even after a failed search. Elsewhere such an entry is ignored, and it could be here too.
 - **Is a beginning half typed if a pause or an entry parts it from the longer search?** Not if the visitor stops at it, since it may be a word that they wanted. *roroh* counts as missing if they wait over `retry_seconds` before typing on to *rorohiko*. So does *whakapap*, if they read the entry for *whakapapa* and rub out just one letter. Dropping those would also drop *kiri* before *kiriata*, and *tuhi* after *tuhia*.
-- **Does a state that's passed while editing the middle of a word count?** Yes. On a site that searches at each key, *whanau*, *whnau*, *whānau* makes *whnau* evidence too. And a second slip while retyping, as in *whskapapa*, *wh*, *whe*, *wh*, *whakapapa*, leaves the first a missing word. Both could be left out by a looser rule, which would lose some real words.
+- **Does a second slip while retyping count?** It leaves the first a missing word, as in *whskapapa*, *wh*, *whe*, *wh*, *whakapapa*.
 - **If an attempt's last failed search has since been written, do its earlier ones count?** No. Someone who tried *kēkē* and then *keke* counts for nothing once *keke* is a headword. They could count toward *kēkē* as unconfirmed, but so would every mended typo of a new entry.
 - **Should an ending with a hyphen be refused?** It's accepted and taken literally, so *-tia* doesn't come off *kōrerotia*. It could be refused, or lose its hyphen.
 - **Should editors be able to drop a flood of searches?** They can't, and it's left to the site to limit its visitors. README.md says how large a flood stops the lists for its day.
@@ -19,6 +21,7 @@
 6. A search that the service accepted is never lost, and sending it again never counts it twice.
 7. Only editors can see what people searched for, or change the headwords and the rules. The site is told only whether the events that it sends are repeats, or would overfill a visit.
 8. Someone who gives up on a missing word and types a different one still counts toward the first, unless the first search that leaves it is spelled like it, or like what was left of it. README.md gives the cases in which the first is taken for half typed.
+9. Changing one letter in place, to reach a like spelling, is one attempt, and what's in the box in between reaches no list. The first open question gives the one case in which rule 8 parts the attempt.
 
 ## Other rules
 - Queries and headwords are stored in lower case, with their spacing tidied and invisible characters removed. So entries that differ only by case are one headword.
@@ -29,6 +32,8 @@
 - An event with the same visit, time and contents as another is a repeat. Different events with the same time keep the order in which they arrived.
 - A retry is a quick search in the same visit that respells, extends or shortens the word. The pause is measured from the search before, so a chain may last longer.
 - Rubbing out a search and typing on is a retry if it arrives at a search, or opens an entry, that's spelled like the whole of the first. Each search in between has to repeat or begin one of the two, with no pause over `retry_seconds` and no entry opened on the way.
+- A change in place is three searches in a row, with no pause over `retry_seconds` and no entry opened between them. The second is the first with one character rubbed out, the third has one typed in that place, and the first and third are the same or alike. They're in one attempt and the second is half typed, whichever had results. The same text still counts where it's searched for in another way.
+- A change in place goes by the searches as they're stored, so a vowel with its macron is one character, and a word of one letter takes its space with it.
 - Opening an entry ends an attempt. It counts only if the latest search had results, however long ago that was, and only the first ten entries do.
 - A search is half typed if it's the beginning of a longer one in its attempt, whichever came first. That goes by its letters as stored, or by the rules for macrons and doubled letters. Where those rules make the two the same, as with *kaaka* and *kaakaa*, the shorter is half typed if it failed, and a respelling if it had results.
 - An attempt's first search is also half typed if it failed, its letters begin the visit's search before it, and the attempt rubs out more of it. So rubbing out a word after an entry or a pause lists none of its beginnings.

@@ -1,6 +1,7 @@
 // Links a visit's searches into attempts to find one word.
 import ./beginnings { Beginnings, is_shortened }
 import ./event { Event }
+import ./in_place
 import ./linking { Visit, aim_of, is_retry_of, know_what_they_follow }
 import ./retyping
 import ./spelling { Speller, Word }
@@ -12,6 +13,7 @@ pub data Search {
   at: Moment,
   word: Word,
   has_results: Bool,
+  is_midway: Bool,  // One character had been rubbed out, and the next search filled its place.
   position: ProofOnly<Int>,  // among its visit's events
 }
 
@@ -34,7 +36,8 @@ pub type Attempt {
   claim @searches.size > 0
   claim @aim == aim_of(@searches)
   claim any search in @searches { search.word == @aim }
-  claim @searches.last() is some(last) and (last.word == @aim or last.word.is_beginning_of(@aim))
+  claim @searches.last() is some(last)
+    and (last.word == @aim or last.word.is_beginning_of(@aim) or last.is_midway)
 
 fn Attempt.new(search: Search, follows: Str) -> Attempt {
   Attempt { searches: [search], follows, aim: search.word }
@@ -48,7 +51,7 @@ pub fn Attempt.last_typed(self) -> read Search {
 
   var typed = 0
   for index, search in @searches {
-    if not search.is_half_of(@searches[typed].word) { typed = index }
+    if not search.is_midway and not search.is_half_of(@searches[typed].word) { typed = index }
   }
 
   @searches[typed]
@@ -57,7 +60,8 @@ pub fn Attempt.last_typed(self) -> read Search {
 // The longer search may have come first, since a site that searches at each key also sees a word
 // being rubbed out.
 pub fn Attempt.is_half_typed(self, search: Search) -> Bool {
-  @searches.any(other => search.is_half_of(other.word))
+  search.is_midway
+    or @searches.any(other => search.is_half_of(other.word))
     or (not search.has_results and @left_over() == search.word.text)
 }
 
@@ -84,13 +88,15 @@ pub fn Attempt.whole_failures(self) -> List<Search> {
   prove every search in @searches {
     search.has_results
       or @is_half_typed(search)
-        == (texts.has(search.word.text)
+        == (search.is_midway
+          or texts.has(search.word.text)
           or keys.has(search.word.key)
           or left_over == search.word.text)
   }
 
   @searches.filter(search => {
     not search.has_results
+      and not search.is_midway
       and not texts.has(search.word.text)
       and not keys.has(search.word.key)
       and left_over != search.word.text
@@ -119,13 +125,14 @@ fn Attempt.is_retried_by(self, word: Word, speller: Speller) -> Bool {
   if @aim.is_beginning_of(word) or word.is_beginning_of(@aim) { return true }
 
   // A shortened search can be respelled too, but typing on from it starts a different word.
-  previous = @last_search().word
+  previous = @last_search()
   speller.are_alike(@aim, word)
-    or (speller.are_alike(previous, word) and not previous.is_beginning_of(word))
+    or ((previous.is_midway or speller.are_alike(previous.word, word))
+      and not previous.word.is_beginning_of(word))
 }
 
 fn Attempt.add_retry(edit self, take search: Search) {
-  if not search.word.is_beginning_of(@aim) { @aim = search.word }
+  if not search.is_midway and not search.word.is_beginning_of(@aim) { @aim = search.word }
   @searches.push(search)
 }
 
@@ -219,6 +226,7 @@ fn link_words(events: [Event], words: [Word], speller: Speller, window: Duration
           at: event.at,
           word: words[index],
           has_results: results > 0,
+          is_midway: in_place.is_midway(events, words, index, speller, window),
           position: proof_only(index),
         }
 
@@ -232,7 +240,9 @@ fn link_words(events: [Event], words: [Word], speller: Speller, window: Duration
 
         is_retry = latest >= 0
           and attempts[latest].is_open_at(search.at, window)
-          and (index <= retyped_until or attempts[latest].is_retried_by(search.word, speller))
+          and (index <= retyped_until
+            or search.is_midway
+            or attempts[latest].is_retried_by(search.word, speller))
         prove if latest >= 0 and not is_retry { visit.may_end(attempts[latest], search) }
         prove if latest >= 0 and not is_retry { not visit.cuts_short(attempts[latest], search) }
         prove if latest >= 0 { visit.has_entries(attempts[latest], index + 1) }

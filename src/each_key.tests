@@ -252,6 +252,27 @@ test "a change in place is no retry if it's unlike, unfinished, slow or parted b
   expect unconfirmed.ranked(thrice("paua? pua >pua pāua >pāua"))[0].gave_up == 3
 }
 
+test "an entry that no search found also parts a change in place" {
+  expect listed(each("tane? >pua tne? tāne >tāne", "tane? tne? >pua tāne >tāne"))
+    == ["missing tne 3/3", "unconfirmed tane 3"]
+}
+
+test "a search that was passed in changing a letter still counts where it was meant" {
+  expect listed("whnau? whanau? whnau? whānau >whānau") == ["whanau>whānau 3/3", "whnau>whānau 3/3"]
+}
+
+// The last letter that's rubbed out and the first that's typed look like a change in place.
+test "however far a word is rubbed out for a different one, it's still missing" {
+  (first, second) = ("whakapono", "whakatika")
+  for kept in 1..=5 {
+    steps =
+      typing(first) + typing(first)[kept - 1..first.size - 1].reversed() + typing(second)[kept..]
+    expect listed(steps.join(" ")) == ["missing {first} 3/3", "missing {second} 3/3"]
+  }
+
+  expect listed("kautere? kaut? kut? kāut? kāutu?") == ["missing kautere 3/3", "missing kāutu 3/3"]
+}
+
 // Some are headwords, and some have a word of one letter, whose space is tidied away without it.
 const meant_words: List<Text> = headwords + ["pāho", "rorohiko", "kereruu", "ā ara", "mō ā mua"]
 

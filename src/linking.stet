@@ -4,6 +4,7 @@ part linking_lemmas
 
 import ./attempts { Attempt, Search }
 import ./event { Event }
+import ./in_place
 import ./spelling { Speller, Word }
 
 // A visit's events, the text of each, and the rules that they're linked by.
@@ -22,7 +23,7 @@ pub spec fn Visit.is_linked_as(self, linked: [Attempt]) -> Bool {
     and (every index in 1..linked.size {
       not @cuts_short(linked[index - 1], linked[index].searches[0])
     })
-    // A quick retry never starts a new attempt, and nor does any search of a plain retyping.
+    // A quick retry never starts a new attempt, nor does a plain retyping or a change in place.
     and every index in 1..linked.size { @may_end(linked[index - 1], linked[index].searches[0]) }
 }
 
@@ -54,6 +55,18 @@ pub spec fn Visit.ends_attempt(self, at: Int) -> Bool {
 
 pub spec fn Visit.starts_with(self, whole: Int, start: Int) -> Bool {
   @words.get(whole) is some(word) and @words.get(start) is some(other) and word.starts_with(other)
+}
+
+// The visitor has quickly rubbed out one character, and then types one there for a like spelling.
+pub spec fn Visit.is_midway(self, at: Int) -> Bool {
+  @events.size == @words.size
+    and @is_search(at - 1)
+    and @is_search(at)
+    and @is_search(at + 1)
+    and @is_quick(at)
+    and @is_quick(at + 1)
+    and in_place.is_change(@words[at - 1].text, @words[at].text, @words[at + 1].text)
+    and @speller.are_alike(@words[at - 1], @words[at + 1])
 }
 
 // Retyping
@@ -142,6 +155,7 @@ pub spec fn Visit.has_run(self, searches: [Search]) -> Bool {
     @events.get(search.position) is some(Event { at, action: :searched(_, results) })
       and search.at == at
       and search.has_results == (results > 0)
+      and search.is_midway == @is_midway(search.position)
       and @words.get(search.position) == search.word
       and (index == 0 or @search_before(search.position) == searches[index - 1].position)
   }
@@ -174,7 +188,7 @@ spec fn Visit.opens(self, at: Int, search: Search, headword: Text) -> Bool {
 pub spec fn aim_of(searches: [Search]) -> Word? {
   last = try searches.last()
   aim = aim_of(searches[..searches.size - 1]) else return last.word
-  if last.word.is_beginning_of(aim) { aim } else { last.word }
+  if last.is_midway or last.word.is_beginning_of(aim) { aim } else { last.word }
 }
 
 // The search isn't just what's left of an earlier one.
@@ -183,7 +197,7 @@ pub spec fn is_typed_out(searches: [Search], index: Int) -> Bool {
   searches.get(index) is some(search) and aim_of(searches[..index + 1])?.text == search.word.text
 }
 
-// The word extends, shortens or respells the aim, or respells what's left of it.
+// The word extends, shortens or respells the aim, or respells or fills in what's left of it.
 pub spec fn is_retry_of(searches: [Search], word: Word, speller: Speller) -> Bool {
   aim = aim_of(searches) else return false
   last = searches.last() else return false
@@ -191,6 +205,7 @@ pub spec fn is_retry_of(searches: [Search], word: Word, speller: Speller) -> Boo
     or word.is_beginning_of(aim)
     or speller.are_alike(aim, word)
     or (speller.are_alike(last.word, word) and not last.word.is_beginning_of(word))
+    or (last.is_midway and not last.word.is_beginning_of(word))
 }
 
 pub spec fn Visit.is_chain(self, searches: [Search]) -> Bool {
@@ -205,6 +220,7 @@ pub spec fn Visit.may_follow(self, earlier: [Search], search: Search) -> Bool {
     and search.at - last.at <= @window
     and (not last.has_results or search.position == last.position + 1)
     and (is_retry_of(earlier, search.word, @speller)
+      or search.is_midway
       or any to in search.position..@events.size { @completes_retyping(earlier, to) })
 }
 
@@ -230,9 +246,20 @@ pub spec fn Visit.retypings_end_by(self, searches: [Search], until: Int) -> Bool
 pub spec fn Visit.may_end(self, attempt: Attempt, next: Search) -> Bool {
   last = attempt.last_search()
   @retypings_end_by(attempt.searches, last.position)
+    and not next.is_midway
+    and (not last.is_midway or @leaves_longer_word(attempt, next))
     and (not attempt.opened.is_empty()
       or next.at - last.at > @window
       or not is_retry_of(attempt.searches, next.word, @speller))
+}
+
+// The last two searches were only what was left of a longer word, and the visitor typed on from
+// them. If that were a change in place, the word that they gave up on would count for nothing.
+spec fn Visit.leaves_longer_word(self, attempt: Attempt, next: Search) -> Bool {
+  attempt.last_search().word.is_beginning_of(next.word)
+    and aim_of(attempt.searches) is some(aim)
+    and @words.get(attempt.last_search().position - 1) is some(first)
+    and first.is_beginning_of(aim)
 }
 
 // The attempt would pass off as whole a failed search that the visitor quickly typed on from.

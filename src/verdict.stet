@@ -20,9 +20,9 @@ pub spec fn Verdict.corrections(self) -> List<Correction> {
 pub fn judge(attempt: Attempt, dictionary: Dictionary, speller: Speller) -> Verdict {
   // A word is reported only if a search for it failed, we don't have it, and it wasn't half typed.
   claim if result is :missing(word) | :unconfirmed(word) {
-    (any search in attempt.searches { search.word == word and not search.has_results })
-      and not dictionary.has(word.text)
-      and is_whole(word, attempt)
+    not dictionary.has(word.text) and any search in attempt.searches {
+      search.word == word and not search.has_results and is_whole(search, attempt)
+    }
   }
 
   // Only a search that failed, and wasn't half typed, is evidence for a cross-reference.
@@ -92,10 +92,11 @@ pub fn judge(attempt: Attempt, dictionary: Dictionary, speller: Speller) -> Verd
 }
 
 // No longer search in the attempt begins with the word, either as stored or as the rules spell it,
-// and the visitor didn't just pass it while rubbing out the search before.
+// and the visitor didn't just pass it while changing a letter or rubbing out the search before.
 // This calls none of the code's comparisons, so that it can't share their mistakes.
-spec fn is_whole(word: Word, attempt: Attempt) -> Bool {
-  not is_passed(word, attempt) and every other in attempt.searches {
+spec fn is_whole(search: Search, attempt: Attempt) -> Bool {
+  word = search.word
+  not search.is_midway and not is_passed(word, attempt) and every other in attempt.searches {
     not is_cut_short(word.text, other.word.text) and not is_cut_short(word.key, other.word.key)
   }
 }
@@ -110,7 +111,7 @@ spec fn is_cut_short(text: Str, longer: Str) -> Bool { longer.starts_with(text) 
 
 spec fn failed_whole(spelling: Str, attempt: Attempt) -> Bool {
   any search in attempt.searches {
-    search.word.text == spelling and not search.has_results and is_whole(search.word, attempt)
+    search.word.text == spelling and not search.has_results and is_whole(search, attempt)
   }
 }
 
@@ -118,7 +119,7 @@ spec fn failed_whole(spelling: Str, attempt: Attempt) -> Bool {
 spec fn is_unanswered(search: Search, attempt: Attempt) -> Bool {
   last = attempt.last_typed()
   not search.has_results
-    and is_whole(search.word, attempt)
+    and is_whole(search, attempt)
     and not (last.has_results and last.word.text == search.word.text)
 }
 
@@ -129,6 +130,7 @@ spec fn last_miss(attempt: Attempt) -> Word? {
 
 spec fn is_whole_success(retry: Search, attempt: Attempt) -> Bool {
   retry.has_results
+    and not retry.is_midway
     and every other in attempt.searches { not retry.word.is_beginning_of(other.word) }
 }
 
