@@ -1,6 +1,7 @@
+import json
 import tasks
 import server/scenarios { kill, start }
-import ./scene { editor, with_server }
+import ./scene { add_headwords, editor, opened, post_events, searched, with_server }
 
 with scenarios
 
@@ -32,5 +33,41 @@ test "a bad rule changes nothing" {
     }
 
     expect editor().get("/rules").body == before
+  })
+}
+
+test "an ending that's written with a hyphen comes off" {
+  with_server(() => {
+    add_headwords(["kōrero"])
+    expect editor().patch("/rules", `{"endings":["-tia","-hia"]}`).status() == 200
+    expect editor().get("/rules").json_at("endings") == `["-tia","-hia"]`
+
+    var events = List.filled_by(4, number => searched("stops{number}", 0, "kōrerohia", 0))
+    for visit in ["v1", "v2", "v3"] {
+      events.push(searched(visit, 0, "kōrerotia", 0))
+      events.push(searched(visit, 1, "kōrero", 1))
+      events.push(opened(visit, 2, "kōrero"))
+    }
+
+    expect post_events(events).status() == 200
+    expect editor().get("/missing-words").int_at("total") == 0
+    suggested = editor().get("/cross-references")
+    expect suggested.int_at("total") == 1
+    expect suggested.contains(`"spelling":"kōrerotia","headword":"kōrero","visits":3`)
+    expect editor().get("/unconfirmed-spellings").json_at("items")
+      == `[{"spelling":"kōrerohia","visits":4,"gave_up":4,"matches":["kōrero"],`
+        + `"led_to":[],"opened_instead":[]}]`
+  })
+}
+
+test "an ending that isn't letters is named, and no rule changes" {
+  with_server(() => {
+    before = editor().get("/rules").body
+    for ending in ["(-hia)", "-", "--hia", "hi-a", "-hia, -ngia", "hia-", "- hia", "–hia", " "] {
+      patch = json.object().put("min_visits", 5).put("endings", ["tia", ending]).finish()
+      reply = editor().patch("/rules", patch)
+      expect reply.status() == 400 and reply.text_at("field") == "endings[1]"
+      expect editor().get("/rules").body == before
+    }
   })
 }
