@@ -71,3 +71,40 @@ test "an ending that isn't letters is named, and no rule changes" {
     }
   })
 }
+
+table Piece | text: Str  | letters: Str? {
+  plain     | "tia"      | "tia"
+  capitals  | "NGĀ"      | "ngā"
+  combining | "o\u{304}" | "ō"
+  invisible | "\u{ad}"   | ""
+  hyphen    | "-"        | none
+  dash      | "\u{2011}" | none
+  comma     | ","        | none
+  digit     | "1"        | none
+  two_words | "hia ngia" | none
+}
+
+type Pieces = List<Piece> where it.size <= 3
+
+test "an ending is accepted just if it's letters after any hyphen, and then those come off" (
+  has_hyphen: Bool,
+  is_padded: Bool,
+  pieces: Pieces,
+) {
+  written = (if has_hyphen { [Piece.hyphen] } else { [] }) + pieces
+  ending = "{if is_padded { " " } else { "" }}{written.map(piece => piece.text).join("")}"
+  seen = written.filter(piece => piece is not :invisible)
+  rest = if seen.first() is some(:hyphen) { seen[1..] } else { seen[..] }
+  with_server(() => {
+    reply = editor().patch("/rules", json.object().put("endings", [ending]).finish())
+    if rest.is_empty() or rest.any(piece => piece.letters is none) {
+      expect reply.status() == 400 and reply.text_at("field") == "endings[0]"
+    } else {
+      expect reply.status() == 200 and reply.text_at("endings.0") == ending
+      add_headwords(["tiki"])
+      query = "tiki{rest.filter_map(piece => piece.letters).join("")}"
+      expect post_events([searched("v1", 0, query, 0)]).status() == 200
+      expect editor().get("/unconfirmed-spellings").json_at("items").contains(`"matches":["tiki"]`)
+    }
+  })
+}
