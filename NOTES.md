@@ -6,7 +6,6 @@
 - **Is a beginning half typed if a pause or an entry parts it from the longer search?** Not if the visitor stops at it, since it may be a word that they wanted. *roroh* counts as missing if they wait over `retry_seconds` before typing on to *rorohiko*. So does *whakapap*, if they read the entry for *whakapapa* and rub out just one letter. Dropping those would also drop *kiri* before *kiriata*, and *tuhi* after *tuhia*.
 - **Does a second slip while retyping count?** It leaves the first a missing word, as in *whskapapa*, *wh*, *whe*, *wh*, *whakapapa*.
 - **If an attempt's last failed search has since been written, do its earlier ones count?** No. Someone who tried *kēkē* and then *keke* counts for nothing once *keke* is a headword. They could count toward *kēkē* as unconfirmed, but so would every mended typo of a new entry.
-- **Should an ending with a hyphen be refused?** It's accepted and taken literally, so *-tia* doesn't come off *kōrerotia*. It could be refused, or lose its hyphen.
 - **Should editors be able to drop a flood of searches?** They can't, and it's left to the site to limit its visitors. README.md says how large a flood stops the lists for its day.
 - **Has someone arrived at a like spelling if they type on past it, into a different word?** No, unless they then open the like entry. Someone who rubs out *kaute* and passes *koute* on the way to *kouteka* counts toward both words. But if the first search that leaves the old word is already like it, or like what was left of it, that's a plain retry. So *marai*, *mara*, *maram*, *maramataka* is one attempt, since it can't be told from a slip that was mended at once.
 - **When a word is retyped, does the pause before opening its entry count?** Yes. If it's over `retry_seconds`, the entry counts for the latest search, but doesn't join that to the one that was rubbed out.
@@ -22,10 +21,13 @@
 7. Only editors can see what people searched for, or change the headwords and the rules. The site is told only whether the events that it sends are repeats, or would overfill a visit.
 8. Someone who gives up on a missing word and types a different one still counts toward the first, unless the first search that leaves it is spelled like it, or like what was left of it. README.md gives the cases in which the first is taken for half typed.
 9. Changing one letter in place, to reach a like spelling, is one attempt, and what's in the box in between reaches no list. The first open question gives the one case in which rule 8 parts the attempt.
+10. An ending means the same with or without its hyphen.
 
 ## Other rules
 - Queries and headwords are stored in lower case, with their spacing tidied and invisible characters removed. So entries that differ only by case are one headword.
 - Two dots over a vowel are compared as a macron.
+- An ending is tidied like a query, and then loses one plain hyphen from its start. What's left of one that's sent has to be letters, so *- tia* is refused, and so is any other kind of dash.
+- An ending that's already saved may be anything, and is taken literally apart from that hyphen. It blocks no other change to the rules, but is refused if it's sent again.
 - An ending comes off only if it leaves at least three letters, and the last is a vowel. It may share that vowel, as in *tiki* + *ina*, unless the vowel is the whole ending.
 - A typo is one slip in either word as it's typed, or with its doubled letters merged. The five letters that it needs are counted with them merged.
 - No search is ever removed.

@@ -1,7 +1,8 @@
 // The editors' rules.
 import json { Json }
-import ./typed { Typed }
+import ./typed { Typed, normalize }
 
+// Endings are kept as they were sent. Those that were saved long ago needn't be letters.
 pub type Endings = List<Typed> where it.size <= 100, "must have at most 100 endings"
 pub type RetrySeconds = Int where 1 <= it <= 3600
 pub type SeveralVisits = Int where it >= 3
@@ -21,3 +22,6 @@ pub data Policy is Json {
   retry_seconds: RetrySeconds = 60,
   min_visits: SeveralVisits = 3,  // how many visits a cross-reference needs
 }
+
+// Dictionaries print an ending as "-tia".
+pub fn without_hyphen(ending: Str) -> Text { normalize(ending).trim_prefix("-") }

@@ -1,7 +1,11 @@
 import json
 import tasks
+import server/saved_state
+import server/saved_state_disk
 import server/scenarios { kill, start }
-import ./scene { add_headwords, editor, opened, post_events, searched, with_server }
+import ./scene { add_headwords, editor, opened, post_events, searched, tokens, with_server }
+import ./main
+import ./access
 
 with scenarios
 
@@ -106,5 +110,51 @@ test "an ending is accepted just if it's letters after any hyphen, and then thos
       expect post_events([searched("v1", 0, query, 0)]).status() == 200
       expect editor().get("/unconfirmed-spellings").json_at("items").contains(`"matches":["tiki"]`)
     }
+  })
+}
+
+fn either_build() -> u8 {
+  if Env.get("BUILD") == "new" { return main.main() }
+  old_build() catch _ { return 1 }
+  0
+}
+
+// Stands in for the builds that saved any ending.
+fn old_build() {
+  known = access.Tokens.from_env()
+  with saved_state.Store = saved_state_disk.open(database) {
+    http.serve(
+      "127.0.0.1",
+      8090,
+      http.Config { staff_role: access.editor_role },
+      request => known.sign_in(request),
+      http.coded_errors,
+      router => router.write("PUT /rules", save_unchecked),
+      store: database.upkeep(),
+    )
+  }
+}
+
+fn save_unchecked(editor: Editor, request: Request, policy: Policy) -> Response {
+  database.write(request, editor, (state, _) => {
+    state.policy = policy
+    http.empty(204)
+  })
+}
+
+test "endings that are already saved lose their hyphen, and bad ones block no other change" {
+  scenarios.run(either_build, settings: tokens, () => {
+    endings = `["(-hia)","-","-tia"]`
+    expect editor().put("/rules", `{"endings":` + endings + "}").status() == 204
+    kill()
+    start(["BUILD=new"])
+
+    add_headwords(["kōrero"])
+    expect post_events([searched("v1", 0, "kōrerotia", 0)]).status() == 200
+    expect editor().get("/unconfirmed-spellings").text_at("items.0.matches.0") == "kōrero"
+
+    expect editor().patch("/rules", `{"min_visits":5}`).int_at("min_visits") == 5
+    expect editor().get("/rules").json_at("endings") == endings
+    expect editor().patch("/rules", `{"endings":` + endings + "}").text_at("field") == "endings[0]"
   })
 }

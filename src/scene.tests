@@ -3,13 +3,12 @@ import json
 import server/scenarios { Reply, TestClient, as_user }
 import ./main
 
-pub fn with_server(scene: fn()) {
-  settings: List<Text> = [
-    "SITE_TOKENS=site:[REDACTED]",
-    "EDITOR_TOKENS=hine:[REDACTED]",
-  ]
-  scenarios.run(main.main, settings: settings, scene)
-}
+pub const tokens: List<Text> = [
+  "SITE_TOKENS=site:[REDACTED]",
+  "EDITOR_TOKENS=hine:[REDACTED]",
+]
+
+pub fn with_server(scene: fn()) { scenarios.run(main.main, settings: tokens, scene) }
 
 pub fn site() -> TestClient {
   as_user("site").with_header("authorization", "Bearer [REDACTED]")

@@ -1,8 +1,7 @@
 // Compares spellings by the editors' rules.
 import unicode
 import ./beginnings { is_shortened }
-import ./policy { Policy }
-import ./typed { normalize }
+import ./policy { Policy, without_hyphen }
 
 // Short Māori words are so close together that anything less would relate most of them, such as
 // "ma" and "manga", or "kete" and "keke".
@@ -32,7 +31,9 @@ pub fn Speller.new(policy: Policy) -> Speller {
 
   Speller {
     ..speller,
-    endings: policy.endings.flat_map(text => speller.ways_to_end(normalize(text))),
+    endings: policy.endings.flat_map(
+      text => speller.ways_to_end(without_hyphen(text).trim_start())
+    ),
   }
 }
 

@@ -1,3 +1,5 @@
+import ./typed { Typed, normalize }
+
 fn match_by(policy: Policy, a: Str, b: Str) -> Bool {
   speller = Speller(policy)
   speller.word(a).matches(speller.word(b))
@@ -47,6 +49,15 @@ test "the editors' endings replace the usual ones, however they're typed" {
   policy = Policy { endings: [" TĀNGA"] }
   expect match_by(policy, "kaitiaki", "kaitiakitanga")
   expect not match_by(policy, "kōrero", "kōrerotia")
+}
+
+test "any ending that's saved means the same with or without a hyphen" (ending: Typed, word: Text) {
+  hyphened = Typed.of("-{ending}") else return
+  if normalize(ending).starts_with("-") { return }  // Only one hyphen is ignored.
+
+  text = normalize("{word}kōrero{ending}")
+  expect Speller(Policy { endings: [hyphened] }).word(text)
+    == Speller(Policy { endings: [ending] }).word(text)
 }
 
 test "one typo is allowed in a longer word" {

@@ -108,7 +108,7 @@ def check_largest_requests():
     def longest(number):
         return "kāpu" * 48 + f"{number:08}"
 
-    call("PATCH", "/rules", {"endings": [longest(number) for number in range(100)]})
+    call("PATCH", "/rules", {"endings": ["kāpu" * 48 + "ko" + root for root in ROOTS[:100]]})
     call("POST", "/headwords", {"headwords": [longest(10_000 + number) for number in range(5000)]})
     assert len(call("GET", "/headwords?limit=1000")["headwords"]) == 1000
 
