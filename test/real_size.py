@@ -201,6 +201,44 @@ def check_cost_of_judging():
             assert ratio < 15, name
 
 
+LONG = "pa" * 100
+DAYS = itertools.count()
+
+
+def post_full_visit(searches, ending=()):
+    """Cycles through the failed searches until `ending` fills the visit. Returns its day's lists' query."""
+    day = next(DAYS)
+    failures = itertools.islice(itertools.cycle(searches), 5000 - len(ending))
+    steps = [("search", {"query": query, "results": 0}) for query in failures] + list(ending)
+    events = [event(kind, str(day), day * 86400, **fields) for kind, fields in steps]
+    for place, sent in enumerate(events):
+        sent["at"] = f"{sent['at'][:19]}.{place:06}Z"
+    post_events(events)
+    date = events[0]["at"][:10]
+    return f"/missing-words?from={date}&to={date}"
+
+
+def check_cost(name, path, usual_path):
+    """Takes the two in turn, and tries again if it has to, since a busy machine can slow either."""
+    fastest = {path: float("inf"), usual_path: float("inf")}
+    for tries in range(1, 16):
+        for each in fastest:
+            fastest[each] = min(fastest[each], timeit.timeit(lambda: call("GET", each), number=1))
+        ratio = fastest[path] / fastest[usual_path]
+        if tries >= 2 and ratio <= 3:
+            break
+    print(f"{name}: {ratio:.1f} times as long as one search repeated", flush=True)
+    assert ratio <= 3, name
+
+
+def check_cost_of_full_visits():
+    """A full visit costs at most three times as much as one that repeats a search of that size."""
+    repeated = post_full_visit([LONG])
+    alternating = post_full_visit([LONG, LONG[:-1] + "o"])
+    assert [(row["visits"], row["attempts"]) for row in call("GET", alternating)["items"]] == [(1, 1)]
+    check_cost("two in turn", alternating, repeated)
+
+
 with server("busy"):
     check_busy_site()
 with server("largest"):
@@ -211,3 +249,5 @@ with server("judging"):
     check_cost_of_judging()
 with server("repeated"):
     check_repeated_search()
+with server("full"):
+    check_cost_of_full_visits()
