@@ -9,6 +9,7 @@ import hashlib
 import itertools
 import json
 import os
+import random
 import subprocess
 import time
 import timeit
@@ -218,17 +219,17 @@ def post_full_visit(searches, ending=()):
     return f"/missing-words?from={date}&to={date}"
 
 
-def check_cost(name, path, usual_path):
+def check_cost(name, path, usual_path, most=3):
     """Takes the two in turn, and tries again if it has to, since a busy machine can slow either."""
     fastest = {path: float("inf"), usual_path: float("inf")}
     for tries in range(1, 16):
         for each in fastest:
             fastest[each] = min(fastest[each], timeit.timeit(lambda: call("GET", each), number=1))
         ratio = fastest[path] / fastest[usual_path]
-        if tries >= 2 and ratio <= 3:
+        if tries >= 2 and ratio <= most:
             break
     print(f"{name}: {ratio:.1f} times as long as one search repeated", flush=True)
-    assert ratio <= 3, name
+    assert ratio <= most, name
 
 
 def check_cost_of_full_visits():
@@ -237,6 +238,41 @@ def check_cost_of_full_visits():
     alternating = post_full_visit([LONG, LONG[:-1] + "o"])
     assert [(row["visits"], row["attempts"]) for row in call("GET", alternating)["items"]] == [(1, 1)]
     check_cost("two in turn", alternating, repeated)
+
+    doubled = "paa" + LONG[4:]
+    entries = [doubled[:-1] + letter for letter in "bcdefghijk"]
+    call("POST", "/headwords", {"headwords": entries})
+    opens_ten = [("search", {"query": entries[0], "results": 1})]
+    opens_ten += [("open", {"headword": entry}) for entry in entries]
+    for likeness, pair, ending in [
+        ("alike", [LONG, LONG[:-1] + "o"], []),
+        ("unlike", [LONG, "ko" + LONG[2:-2] + "ko"], []),
+        ("like ten entries", [doubled, doubled[:-1] + "o"], opens_ten),
+    ]:
+        for order, searches in ways_to_mix(*pair).items():
+            # README.md gives this as a limit: 5,000 spellings make 50,000 pieces of evidence.
+            most = 12 if ending and order == "with any macrons" else 3
+            check_cost(f"{likeness}, {order}", post_full_visit(searches, ending), repeated, most)
+
+
+def ways_to_mix(first, second):
+    """Ways to fill a visit from two words, so that where a retyping ends is hard to tell."""
+    rng = random.Random(1)
+    turns = [first, second] * 2500
+
+    def with_macrons(word):
+        return "".join(rng.choice("aā") if letter == "a" else letter for letter in word)
+
+    return {
+        "in turn": turns,
+        "at random": rng.choices(turns, k=5000),
+        "with any macrons": map(with_macrons, turns),
+        "partly typed": [word[:rng.choice([200, 200, 198, 190])] for word in turns],
+        "ever shorter": [word[:200 - place // 26] for place, word in enumerate(turns)],
+        "then typed out": [first, second[:1]] * 2390 + [second[:size] for size in range(1, 201)],
+        "with a letter out": [first, first[:197] + first[198:], second, second[:-1]],
+        "all different": [f"{word[:-8]}{place:04}{place:04}" for place, word in enumerate(turns)],
+    }
 
 
 with server("busy"):
