@@ -3,6 +3,7 @@ import ./beginnings { Beginnings, is_shortened }
 import ./event { Event }
 import ./in_place
 import ./linking { Visit, aim_of, is_retry_of, know_what_they_follow }
+import ./lookahead { Lookahead }
 import ./retyping
 import ./spelling { Speller, Word }
 
@@ -190,6 +191,7 @@ fn link_words(events: [Event], words: [Word], speller: Speller, window: Duration
 
   claim visit.is_linked_as(result)
 
+  lookahead = Lookahead(events, words, speller, window)
   var attempts = List<Attempt>()
   var retyped_until = 0  // The events up to this one are already known to be part of a retry.
   for index, event in events {
@@ -244,6 +246,10 @@ fn link_words(events: [Event], words: [Word], speller: Speller, window: Duration
             or search.is_midway
             or attempts[latest].is_retried_by(search.word, speller))
         prove if latest >= 0 and not is_retry { visit.may_end(attempts[latest], search) }
+        prove if latest >= 0 and not attempts[latest].opened.is_empty() {
+          attempts[latest].last_search().has_results
+        }
+
         prove if latest >= 0 and not is_retry { not visit.cuts_short(attempts[latest], search) }
         prove if latest >= 0 { visit.has_entries(attempts[latest], index + 1) }
 
@@ -269,7 +275,7 @@ fn link_words(events: [Event], words: [Word], speller: Speller, window: Duration
 
         // What's left of a word that's being rubbed out resembles too many others to be followed.
         if attempts[attempts.size - 1].aim.text == words[index].text {
-          end = retyping.find_end(events, words, index, speller, window)
+          end = retyping.find_end(events, words, lookahead, index, speller, window)
           retyped_until = max(retyped_until, end)
         }
       }

@@ -10,6 +10,8 @@ pub fn Action.spelling(self) -> Str {
 
 pub data Event { at: Moment, action: Action }
 
+pub fn Event.is_search(self) -> Bool { @action is :searched(_, _) }
+
 pub spec fn Event.is_failure_of(self, text: Text) -> Bool {
   @action is :searched(query, results) and query == text and results <= 0
 }

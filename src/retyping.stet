@@ -2,6 +2,7 @@
 // look like the start of a different word, so only where they lead can show that they're a retry.
 import ./event { Event }
 import ./linking { Visit }
+import ./lookahead { Lookahead }
 import ./spelling { Speller, Word }
 
 // The event at `from` is a search, and `words` has the text of each event. Returns the last event
@@ -9,6 +10,7 @@ import ./spelling { Speller, Word }
 pub fn find_end(
   events: [Event],
   words: [Word],
+  lookahead: Lookahead,
   from: Int,
   speller: Speller,
   window: Duration,
@@ -16,6 +18,7 @@ pub fn find_end(
   require 0 <= from < events.size, events.size == words.size
   proved require events[from].action is :searched(_, _)
   spec visit = Visit { events, words, speller, window }
+  proved require lookahead.describes(visit)
 
   // It never takes in a different word, and never overlooks a word that's plainly retyped.
   claim result == from or visit.is_retyping(from, result)
@@ -24,60 +27,52 @@ pub fn find_end(
   }
 
   first = words[from]
-  var latest = from        // the latest search
+  outlines = lookahead.outlines
+  stop = lookahead.stop_after(from)
   var typed = List<Int>()  // the latest search for each length of the new word, shortest first
-  var like_entry: Int? = none
-  for index in from + 1..events.size {
-    invariant from <= latest < index and latest == visit.search_before(index) and like_entry is none
-    invariant every at in from + 1..index { visit.is_quick(at) and not visit.ends_attempt(at) }
-
+  var index = from
+  loop {
+    invariant from <= index < stop
     invariant every at in typed {
-      from < at < index and visit.is_search(at) and visit.stays_on_course(from, at, at)
+      from < at <= index and visit.is_search(at) and visit.stays_on_course(from, at, at)
     }
 
     invariant if typed.last() is some(longest) {
-      visit.stays_on_course(from, longest, index)
+      visit.stays_on_course(from, longest, index + 1)
     } else {
-      every at in from + 1..index {
+      every at in from + 1..index + 1 {
         if visit.is_search(at) { first.starts_with(words[at]) }
       }
     }
 
     invariant every to in from..events.size {
       if visit.is_plain_retyping(from, to) {
-        index <= to + 1
-          and latest == index - 1
-          and if visit.starts_with(from, latest) {
-            typed.is_empty()
-          } else {
-            typed.last() == latest
-          }
+        if visit.starts_with(from, index) { typed.is_empty() } else { typed.last() == index }
       }
     }
 
-    word = words[index]
-    if events[index].at - events[latest].at > window { break }
+    index += 1
+    if typed.last() is some(longest) { index = lookahead.next_change(index, stop, from, longest) }
 
-    if events[index].action is :opened(_) {
-      if events[latest].action is :searched(_, 0) { continue }  // It was reached some other way.
-      if speller.are_alike(first, word) { like_entry = index }
-      break
-    }
+    if index == stop { break }
+    if not events[index].is_search() { continue }  // This entry was reached some other way.
 
     // A search that repeats or extends the first takes its place.
-    if typed.is_empty() and word.starts_with(first) { return from }
+    word = outlines[index]
+    if typed.is_empty() and word.starts_with(outlines[from]) { return from }
 
-    latest = index
-    if first.starts_with(word) { continue }
+    if outlines[from].starts_with(word) { continue }
     if typed.last() is some(longest) {
-      if word.is_beginning_of(words[longest]) { continue }
-      if not word.starts_with(words[longest]) { break }
-      if word.key == words[longest].key { _ = typed.pop() }
+      if word.is_beginning_of(outlines[longest]) { continue }
+      if not word.starts_with(outlines[longest]) { break }
+      if word.has_key_of(outlines[longest]) { _ = typed.pop() }
     }
 
     typed.push(index)
   }
 
+  is_opened = lookahead.passages.get(index) == :opens_entry
+  like_entry = if is_opened and speller.are_alike(first, words[index]) { some(index) } else { none }
   prove every to in from..events.size {
     if visit.is_plain_retyping(from, to) {
       typed.last() == to
@@ -95,8 +90,8 @@ pub fn find_end(
 
   // Someone who gives up on "kaute" passes "koute" on the way to "kouteka", and hasn't arrived.
   goal = words[like_entry else longest]
-  arrival = typed.last_where(index => {
-    speller.are_alike(first, words[index]) and speller.are_alike(words[index], goal)
+  arrival = typed.last_where(at => {
+    speller.are_alike(first, words[at]) and speller.are_alike(words[at], goal)
   })
 
   arrival else from

@@ -8,12 +8,15 @@ import ./policy { Policy, without_hyphen }
 const min_stem_letters = 3
 const min_letters_for_typo = 5
 
+const max_char_bytes = 4
+
 // A spelling, ready to be compared. Only `text` says which word it is: distinct headwords can have
 // the same `key`.
 pub type Word {
   pub readonly text: Text,
   pub readonly key: Text,          // the text after the rules for macrons and doubled letters
   pub readonly forms: List<Text>,  // the key, and each stem that's left when one ending comes off
+  unmerged: Text?,                 // the key with its doubled letters left in, if it had any
 }
   claim @forms.has(@key)
 
@@ -63,7 +66,9 @@ pub fn Speller.word(self, text: Str) -> Word {
     if is_stem(stem) { forms.push_unique(stem) }
   }
 
-  Word { text, key, forms }
+  has_doubles = key.char_count() < text.char_count()
+  unmerged = if has_doubles { some(@fold(text, merges_doubles: false)) } else { none }
+  Word { text, key, forms, unmerged }
 }
 
 fn Speller.key(self, text: Str) -> Text { @fold(text, merges_doubles: @doubled_letters) }
@@ -125,33 +130,27 @@ pub fn Word.is_beginning_of(self, longer: Word) -> Bool {
 
 // Returns whether someone who typed one and then the other was probably after the same word.
 pub fn Speller.are_alike(self, a: Word, b: Word) -> Bool {
-  a.matches(b) or (@typos and @differ_by_typo(a, b))
+  a.matches(b) or (@typos and differ_by_typo(a, b))
 }
 
-fn Speller.differ_by_typo(self, a: Word, b: Word) -> Bool {
-  (a_size, b_size) = (a.key.char_count(), b.key.char_count())
-  if max(a_size, b_size) < min_letters_for_typo { return false }
-  if (a_size - b_size).abs() > 2 { return false }  // A slip takes at most two letters from a key.
-
-  b_readings = @readings(b)
-  @readings(a).any(one => b_readings.any(other => are_one_slip_apart(one, other)))
+fn differ_by_typo(a: Word, b: Word) -> Bool {
+  a.any_reading(one => b.any_reading(other => are_one_slip_apart(one, other)))
+    and max(a.key.char_count(), b.key.char_count()) >= min_letters_for_typo
 }
 
 // A doubled letter may be meant as one, or be left by a slip, as when "marama" loses its r.
-fn Speller.readings(self, word: Word) -> List<List<Char>> {
-  var readings: List<List<Char>> = [word.key.char_list()]
-  if readings[0].size < word.text.char_count() {
-    readings.push(@fold(word.text, merges_doubles: false).char_list())
-  }
-
-  readings
+fn Word.any_reading(self, fits: fn(Str) -> Bool) -> Bool {
+  fits(@key) or (@unmerged is some(unmerged) and fits(unmerged))
 }
 
 // A slip adds, drops or changes one letter, or swaps two that are next to each other.
-fn are_one_slip_apart(a: [Char], b: [Char]) -> Bool {
+fn are_one_slip_apart(a: Str, b: Str) -> Bool {
+  if (a.size - b.size).abs() > max_char_bytes { return false }
+
   start = a.common_prefix(b).size
   end = a[start..].common_suffix(b[start..]).size
   left = a[start..a.size - end]
   right = b[start..b.size - end]
-  max(left.size, right.size) == 1 or (left.size == 2 and left.reversed() == right)
+  longest = max(left.char_count(), right.char_count())
+  longest == 1 or (longest == 2 and left.char_list().reversed() == right.char_list())
 }
