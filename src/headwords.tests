@@ -16,6 +16,14 @@ test "headwords that differ by a macron are stored and removed separately" {
   })
 }
 
+test "a headword that's just dots is removed by putting a space before it" {
+  with_server(() => {
+    add_headwords([".", ".."])
+    expect editor().delete("/headwords/%20.").status() == 204 and listed() == `[".."]`
+    expect editor().delete("/headwords/%20..").status() == 204 and listed() == "[]"
+  })
+}
+
 test "a headword is stored once, however it's typed" {
   with_server(() => {
     add_headwords(["kākā"])
