@@ -56,8 +56,6 @@ fn span_in(sorted: [Str], start: Str) -> Span {
   to = sorted.partition_point(text => text < start or text.starts_with(start))
   prove every text in sorted {
     if text.starts_with(start) { start <= text }
-  } by {
-    sorts_after(start, text)
   }
 
   prove every at in to..sorted.size { not sorted[at].starts_with(start) } by {

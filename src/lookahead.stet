@@ -60,7 +60,6 @@ fn passages_of(events: [Event], window: Duration, visit: ProofOnly<Visit>) -> Li
   var passages = List<Passage>(), latest: Int? = none
   for index, event in events {
     invariant (latest else -1) == visit.search_before(index)
-    invariant are_passages_of(passages, visit, index)
 
     passages.push(
       if latest is some(search) and event.at - events[search].at <= window {

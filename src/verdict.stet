@@ -279,7 +279,9 @@ fn find_corrections(
         corrections.keys().has(Correction { spelling, headword: credited.text })
       }
 
+      prove every correction in before { corrections.has(correction) }
       _ = corrections.add(Correction { spelling, headword: entry.text })
+      prove every correction in before { corrections.has(correction) }
     }
 
     prove meant.is_empty()
