@@ -279,9 +279,10 @@ fn find_corrections(
         corrections.keys().has(Correction { spelling, headword: credited.text })
       }
 
-      prove every correction in before { corrections.has(correction) }
+      spec so_far = corrections
       _ = corrections.add(Correction { spelling, headword: entry.text })
-      prove every correction in before { corrections.has(correction) }
+      prove corrections.keys().has(Correction { spelling, headword: entry.text })
+      prove every correction in so_far.keys() { corrections.keys().has(correction) }
     }
 
     prove meant.is_empty()
