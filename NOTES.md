@@ -1,8 +1,8 @@
 # Notes
 
 ## Open questions
-- **Is it a change in place if the visitor was rubbing out a longer word?** No, if they type on from the end of what's left. Someone who gives up on *whakapono* for *whakatika* passes *whakap*, *whaka*, *whakat*, which fit the rule for a change in place. Joining those would lose *whakapono*, and any other word that's rubbed out to four or more letters and typed on from. So rule 8 wins, and *whakat* starts a new attempt. Neither *whakap* nor *whaka* is listed.
-- **Does an entry that no search found part a change in place?** Yes, any opened entry does, even after a failed search. Elsewhere such an entry is ignored, and it could be here too.
+- **Does `saved` count a `clear` that had nothing to forget?** Yes, it's the size of the batch, so sending one again gets the same answer.
+- **What's `opened_instead` if an attempt at a word to write opened nothing?** The first entry of an attempt that quickly followed it, as for any missing word. So deciding to write *rorohiko* doesn't hide that people turned to *hiko*.
 
 ## What must always hold
 1. Two headwords that differ only by a macron are never merged. Neither is offered as a misspelling of the other, and evidence for one never counts for the other.
@@ -11,10 +11,13 @@
 4. A cross-reference is suggested only with evidence from several separate visits.
 5. We're never told to write a word that we already have, or to point to an entry that we don't have.
 6. A search that the service accepted is never lost, and sending it again never counts it twice.
-7. Only editors can see what people searched for, or change the headwords and the rules. The site is told only whether the events that it sends are repeats, or would overfill a visit.
-8. Someone who gives up on a missing word and types a different one still counts toward the first, unless the first search that leaves it is spelled like it, or like what was left of it. README.md gives the cases in which the first is taken for half typed.
-9. Changing one letter in place, to reach a like spelling, is one attempt, and what's in the box in between reaches no list. The first open question gives the one case in which rule 8 parts the attempt.
+7. Only editors can see what people searched for, read their decisions, or change the headwords, the rules and the decisions. The site is told only the redirects, and whether the events that it sends are repeats, or would overfill a visit.
+8. Someone who gives up on a missing word and types a different one still counts toward the first, unless the first search that leaves it is spelled like it, or like what was left of it. README.md gives the cases in which the first is taken for half typed. Only an editor's decision can set such an attempt aside, or count it for a word to write.
+9. Changing one letter in place, to reach a like spelling, is one attempt, and what's in the box in between reaches no list. Rule 8 parts the attempt in one case, which is given below.
 10. An ending means the same with or without its hyphen.
+11. The site gets only redirects that an editor chose, each from a spelling that isn't a headword to one that is. Searches never change them.
+12. Clearing a decision leaves the lists as if it had never been made.
+13. A decision is about its very spelling, and never changes how searches are linked, or which are half typed.
 
 ## Other rules
 - Queries and headwords are stored in lower case, with their spacing tidied and invisible characters removed. So entries that differ only by case are one headword.
@@ -30,6 +33,8 @@
 - Passing through a like spelling isn't arriving, unless the visitor then opens the like entry. Someone who rubs out *kaute* and passes *koute* on the way to *kouteka* counts toward both words.
 - An entry that's opened after a pause of over `retry_seconds` counts for the latest search, but doesn't complete a retyping.
 - A change in place is three searches in a row, with no pause over `retry_seconds` and no entry opened between them. The second is the first with one character rubbed out, the third has one typed in that place, and the first and third are the same or alike. They're in one attempt and the second is half typed, whichever had results. The same text still counts where it's searched for in another way.
+- Typing on from what's left of a longer word starts a new attempt, even if it fits the rule for a change in place. Someone who gives up on *whakapono* for *whakatika* passes *whakap*, *whaka*, *whakat*, and still counts toward *whakapono*. Neither *whakap* nor *whaka* is listed.
+- Any opened entry parts a change in place, even one after a failed search, which is ignored elsewhere.
 - A change in place goes by the searches as they're stored, so a vowel with its macron is one character, and a word of one letter takes its space with it.
 - Opening an entry ends an attempt. It counts only if the latest search had results, however long ago that was, and only the first ten entries do.
 - A search is half typed if it's the beginning of a longer one in its attempt, whichever came first. That goes by its letters as stored, or by the rules for macrons and doubled letters. Where those rules make the two the same, as with *kaaka* and *kaakaa*, the shorter is half typed if it failed, and a respelling if it had results.
@@ -39,9 +44,17 @@
 - A search that failed, and then ended its attempt by working unchanged, isn't counted. Here and in the next rule, it makes no difference if the last search is then rubbed out.
 - An attempt with no successful retry counts once, for its last whole failed search. That's unconfirmed if the rules match it with a headword, or if the attempt ended with results for a like spelling. Otherwise it's missing. If it has since become a headword, the attempt's earlier tries don't count either.
 - An unconfirmed spelling's `visits`, `gave_up` and `opened_instead` also cover the attempts at that very spelling that were judged missing. Those stay on the missing words too, and never make an unconfirmed row by themselves.
-- Missing spellings that match by the rules share a row, named for the commonest. A typo alone never joins rows.
+- Missing spellings that match by the rules, and join no word to write, share a row that's named for the commonest. A typo alone never joins rows.
 - A spelling that has a suggested cross-reference is left off the other two lists.
 - Ties in a list go to the row with more attempts, or for unconfirmed spellings more that gave up, and then by Unicode order.
 - A row shows at most five retries, from different visits, ten spellings and ten entries opened instead. No list shows a visit's id.
 - An attempt belongs to the UTC day of its first failed search, by the site's clock. One that's dated in the future is stored, and is listed when that day comes.
-- A change to the rules or the headwords applies to past searches too.
+- A change to the rules, the headwords or the decisions in force applies to past searches too.
+- A batch of decisions is saved whole or not at all. Its form is checked first, so a 400 comes before any 409. Of a spelling or a headword that's given twice, once tidied, the second is named.
+- A `headwords` that's null is taken as left out. An empty one is refused with any decision.
+- A decision replaces its spelling's earlier one, with a new `editor` and `at` even if it's the same. Its `headwords` stay in the order that they were sent, deleted ones included.
+- A decision is in force unless its spelling is a headword, or it's a `refer` whose headwords have all been deleted. Then it's kept, and has no effect.
+- A spelling with `refer` or `ignore` is left off the three lists, and what would have counted for it passes to no other. Others in its attempts keep their evidence, so it may still show as the search that one was `found_by`, or as an entry that was opened instead.
+- An attempt with a whole failed search for a word with `write` counts once, as missing, for the last such word, and for nothing else. That outranks the rules above for evidence and for the last failed search, but a search that worked when repeated still doesn't count.
+- A word to write names a row of its own, if an attempt in the period counts for it. It's among the row's `spellings` only if it's one of the ten commonest.
+- Another missing spelling joins the first such word in Unicode order that the rules match it with. It then has no say in how the remaining spellings are grouped.
