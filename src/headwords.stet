@@ -4,6 +4,7 @@ import json { Json }
 import server/http { Request, Response }
 import server/verbs { Verbs }
 import ./access { Editor }
+import ./paging { Wanted }
 import ./state { database }
 import ./typed { Typed, normalize }
 
@@ -12,9 +13,6 @@ pub fn add_routes(edit router: http.Router<Text>) {
   router.write("POST /headwords", add)
   router.write("DELETE /headwords/:headword*", remove)
 }
-
-type PageSize = Int where 1 <= it <= 1000
-data Wanted is http.Query { cursor: Text = "", limit: PageSize = 100 }
 
 data Page { headwords: List<Text>, next: Text? }
 Page is Json { writes_null = true }

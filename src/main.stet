@@ -9,6 +9,7 @@ import server/http
 import server/saved_state
 import server/saved_state_disk
 import ./access
+import ./decision_routes
 import ./event_routes
 import ./headwords
 import ./list_routes
@@ -23,6 +24,7 @@ fn add_routes(edit router: http.Router<Text>) {
       or route.text == "GET /healthz"
   }
 
+  decision_routes.add_routes(edit router)
   event_routes.add_routes(edit router)
   headwords.add_routes(edit router)
   list_routes.add_routes(edit router)

@@ -2,7 +2,7 @@ import server/access_test { Customer }
 import server/request_search
 import server/scenarios { TestClient, anonymous }
 import server/two_worlds
-import ./scene { add_headwords, editor, opened, post_events, searched, site, with_server }
+import ./scene { add_headwords, decide, editor, opened, post_events, searched, site, with_server }
 
 with scenarios
 
@@ -12,6 +12,8 @@ fn expect_editors_routes_refuse(client: TestClient, status: Int) {
   expect client.delete("/headwords/kai").status() == status
   expect client.get("/rules").status() == status
   expect client.patch("/rules", `{"typos":false}`).status() == status
+  expect client.get("/decisions").status() == status
+  expect client.post("/decisions", `{"decisions":[]}`).status() == status
   expect client.get("/cross-references").status() == status
   expect client.get("/missing-words").status() == status
   expect client.get("/unconfirmed-spellings").status() == status
@@ -48,6 +50,7 @@ test "the site is refused by every route but its own" {
 
 fn set_up(name: Str) -> Customer {
   post_traffic(name)
+  decide(["whanaau>whānau"])
   Customer { people: [editor(), site()], refused: [(site(), "/* except /events /healthz")] }
 }
 

@@ -5,7 +5,7 @@ import ./main
 
 pub const tokens: List<Text> = [
   "SITE_TOKENS=site:[REDACTED]",
-  "EDITOR_TOKENS=hine:[REDACTED]",
+  "EDITOR_TOKENS=hine:[REDACTED],tama:other-token-for-tests",
 ]
 
 pub fn with_server(scene: fn()) { scenarios.run(main.main, settings: tokens, scene) }
@@ -21,6 +21,27 @@ pub fn editor() -> TestClient {
 pub fn add_headwords(headwords: List<Text>) {
   body = json.object().put("headwords", headwords).finish()
   expect editor().post("/headwords", body).status() == 200
+}
+
+// In "ropu>rōpū,roro", a spelling is referred to two headwords. Others are like "marau=write".
+pub fn post_decisions(written: [Str]) -> Reply {
+  decisions = written.map(text => {
+    (spelling, rest) = text.cut(if text.has('>') { '>' } else { '=' })
+    tail = rest else panic("a decision has > or =")
+    sent = json.object().put("spelling", spelling)
+    if text.has('=') { return sent.put("decision", tail).finish() }
+    sent.put("decision", "refer").put("headwords", tail.split(',').map(word => copy word)).finish()
+  })
+
+  editor().post("/decisions", `{"decisions":[` + decisions.join(",") + "]}")
+}
+
+pub fn decide(written: [Str]) {
+  expect post_decisions(written).int_at("saved") == written.size
+}
+
+pub fn delete_headword(headword: Str) {
+  expect editor().delete("/headwords/{headword.percent_encode()}").status() == 204
 }
 
 // A time in the hour before a scene starts.

@@ -1,8 +1,9 @@
 // The stored data. Only what happened is stored, and the lists are worked out when they're read, so
-// a new headword, a changed rule or a late event applies to the whole history at once.
+// a new headword, a decision, a changed rule or a late event applies to the whole history at once.
 import server/saved_state { Tx }
 import server/store
 import ./access { editor_role }
+import ./decision { Decided, Decision }
 import ./event { Action, Event }
 import ./period { Period }
 import ./policy { Policy }
@@ -25,6 +26,7 @@ pub type State {
   // The key is the normalized spelling, which keeps its macrons.
   pub headwords: store.Table<Text, Headword> = store.Table(),
   pub policy: Policy = Policy {},
+  pub readonly decisions: store.Table<Text, Decided> = store.Table(),  // by normalized spelling
   events: store.Table<EventKey, Action, store.OnDisk, EventIndexes> = store.Table(),
 }
 
@@ -36,7 +38,7 @@ pub const database = saved_state.Database<State>.new()
 
 pub State is saved_state.Stored {
   fn rules(before: State, after: State, edit tx: Tx) {
-    State { events, headwords, policy } = after
+    State { decisions, events, headwords, policy } = after
 
     same_dictionary =
       headwords.all_changes(before.headwords, (_, _, _) => false) and policy == before.policy
@@ -45,6 +47,14 @@ pub State is saved_state.Stored {
       same_dictionary or tx.role >= editor_role,
     )
     proved require by_editor
+
+    editors_own = decisions.all_changes(before.decisions, (_, _, new) => {
+      tx.role >= editor_role and (new is none or new?.editor == tx.user_id)
+    })
+
+    decided_by_editor =
+      tx.keeps_rule("only an editor changes a decision, and in their own name", editors_own)
+    proved require decided_by_editor
 
     only_added = events.all_old_rows(before.events, _ => false)
     kept_events = tx.keeps_rule("a stored event is never changed or removed", only_added)
@@ -83,6 +93,41 @@ pub fn State.remove_headword(edit self, spelling: Str) -> Bool {
   if not @headwords.has(spelling) { return false }
   @headwords.remove(spelling)
   true
+}
+
+// Why the change at `index` of a batch can't be made. `place` is among its headwords.
+pub type Clash = is_headword(index: Int) | unknown_headword(index: Int, place: Int)
+
+// Gives each spelling its decision, or forgets the one that it has if that's none.
+pub fn State.decide(edit self, changes: [(Text, Decision?)], editor: Str, now: Moment) {
+  claim identical(self, State { ..old self, decisions: @decisions })
+
+  // A batch is refused just if one of its decisions doesn't fit the headwords, and nothing changes.
+  claim succeeds == every (spelling, decision) in changes { (old self).allows(spelling, decision) }
+  claim if fails { identical(self, old self) }
+
+  // A decision replaces that very spelling's, and clearing leaves no trace of it.
+  claim if succeeds {
+    every text: Text {
+      @decisions.row(text) == (old self).decided_after(changes, text, editor, now)
+    }
+  }
+
+  for index, (spelling, change) in changes {
+    decision = change else continue
+    if @headwords.has(spelling) { fail Clash.is_headword(index) }
+    if decision.headwords().find_where(headword => not @headwords.has(headword)) is some(place) {
+      fail Clash.unknown_headword(index, place)
+    }
+  }
+
+  for (spelling, change) in changes {
+    if change is some(decision) {
+      @decisions.put(spelling, Decided { decision, editor, at: now })
+    } else {
+      @decisions.remove(spelling)
+    }
+  }
 }
 
 const max_events_per_visit = 5000
@@ -215,6 +260,30 @@ pub fn State.visits_with_failures(self, period: Period) -> List<Text> {
 // The terms that the claims use.
 
 pub spec fn State.has_headword(self, text: Text) -> Bool { @headwords.row(text) is not none }
+
+spec fn State.allows(self, spelling: Text, change: Decision?) -> Bool {
+  match change {
+    none => true
+    some(:write | :ignore) => not @has_headword(spelling)
+    some(:refer(headwords)) => not @has_headword(spelling)
+      and every headword in headwords { @has_headword(headword) }
+  }
+}
+
+spec fn State.decided_after(
+  self,
+  changes: [(Text, Decision?)],
+  text: Text,
+  editor: Text,
+  at: Moment,
+) -> Decided? {
+  last = changes.last() else return @decisions.row(text)
+  if last.0 != text {
+    return @decided_after(changes[..changes.size - 1], text, editor, at)
+  }
+
+  Decided { decision: try last.1, editor, at }
+}
 
 pub spec fn State.has_event(self, visit: Text, event: Event) -> Bool {
   opaque

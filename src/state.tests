@@ -91,3 +91,14 @@ test "the rules refuse a change to the dictionary that isn't an editor's" {
   saved_state.run_rules(State {}, after, edit tx)
   expect tx.broken_rule is not none
 }
+
+test "the rules refuse a decision that isn't an editor's own" {
+  var before = State {}
+  before.decide([("kai", :write)], "hine", Moment.epoch())
+  (who, role, change) =
+    each(("site", 0, some(Decision.ignore)), ("site", 0, none), ("tama", 1, some(Decision.ignore)))
+  var after = copy before, tx = saved_state.fake_tx(who, Moment.epoch(), role)
+  after.decide([("kai", change)], if role == 0 { who } else { "hine" }, Moment.epoch())
+  saved_state.run_rules(before, after, edit tx)
+  expect tx.broken_rule is not none
+}
