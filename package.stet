@@ -7,8 +7,8 @@ limits src/main.stet
   // `including` lets an operator link a subfolder to another disk, which they name in MORE_DATA.
   may edit ($DATA or data) including $MORE_DATA
   nobody may use saved_state.Tx.skip_proof
-  // The site may call just one route, and searches are read only to make the editors' lists.
-  only src/event_routes may use http.SignedIn.admit
+  // The site may call just two routes, and searches are read only to make the editors' lists.
+  only src/event_routes, src/redirects may use http.SignedIn.admit
   nobody may use http.Anyone.admit
   only src/survey may use src/state.State.events_of, src/state.State.visits_with_failures
   only src/list_routes may use src/survey.Survey.new

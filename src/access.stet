@@ -1,4 +1,5 @@
-// Who may call. The dictionary's site can only post events, and editors can use every route.
+// Who may call. The dictionary's site can only post events and read the redirects, and editors can
+// use every route.
 import server/auth
 import server/config
 import server/http

@@ -14,13 +14,15 @@ import ./event_routes
 import ./headwords
 import ./list_routes
 import ./policy_routes
+import ./redirects
 import ./state { database }
 
 fn add_routes(edit router: http.Router<Text>) {
-  // Every route is for editors alone, but for the site's and the health check.
+  // Every route is for editors alone, but for the site's two and the health check.
   claim before http.Router.adds(_, route, _) {
     route.entry is :staff
       or (route.text == "POST /events" and route.entry is :credential)
+      or (route.text == "GET /redirects" and route.entry is :credential)
       or route.text == "GET /healthz"
   }
 
@@ -29,6 +31,7 @@ fn add_routes(edit router: http.Router<Text>) {
   headwords.add_routes(edit router)
   list_routes.add_routes(edit router)
   policy_routes.add_routes(edit router)
+  redirects.add_routes(edit router)
   router.health("/healthz", () => true)
 }
 

@@ -43,7 +43,7 @@ fn post_traffic(name: Str) {
 }
 
 // This test and the next find the routes for themselves, so they cover any that's added later.
-test "the site is refused by every route but its own" {
+test "the site is refused by every route but its own two" {
   set_time_limit(5m)
   access_test.run(with_server, set_up, [:shared("/*")])
 }
@@ -51,7 +51,10 @@ test "the site is refused by every route but its own" {
 fn set_up(name: Str) -> Customer {
   post_traffic(name)
   decide(["whanaau>whānau"])
-  Customer { people: [editor(), site()], refused: [(site(), "/* except /events /healthz")] }
+  Customer {
+    people: [editor(), site()],
+    refused: [(site(), "/* except /events /redirects /healthz")],
+  }
 }
 
 test "no run of requests breaks a rule or gets a 500" (seed: request_search.Seed) {
