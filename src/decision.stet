@@ -1,4 +1,5 @@
 // What an editor decided about one spelling. Its text is normalized.
+import server/store
 
 pub type Decision =
   | refer(headwords: List<Text>)  // It should lead to these entries.
@@ -6,6 +7,9 @@ pub type Decision =
   | ignore                        // It's junk.
 
 pub data Decided { decision: Decision, editor: Text, at: Moment }
+
+// The key is the spelling.
+pub type Decisions = store.Table<Text, Decided>
 
 pub fn Decision.headwords(self) -> List<Text> {
   if self is :refer(headwords) { headwords } else { [] }

@@ -3,7 +3,8 @@
 part of list_routes
 
 // Each row's visits are different ones, that each failed to find its spelling and opened its
-// headword. The spelling isn't on the editors' list of headwords, and the headword is.
+// headword. The spelling isn't on the editors' list of headwords, and the headword is. Nor has the
+// spelling been referred or ignored.
 pub fn suggestions_have_stored_evidence(state: State, period: Period) -> ProofOnly<Bool> {
   claim result
 
@@ -36,7 +37,8 @@ proof fn name_visits(state: State, gathered: Survey, row: cross_references.Cross
   prove every retry in retries { survey.is_stored_retry(state, retry.visit, row.correction()) }
 }
 
-// Someone failed to find each missing word and each of its spellings, and none is a headword.
+// Someone failed to find each missing word and each of its spellings, and none is a headword, or
+// has been referred or ignored.
 pub fn missing_words_are_missing(state: State, period: Period) -> ProofOnly<Bool> {
   claim result
 

@@ -3,7 +3,7 @@
 import server/saved_state { Tx }
 import server/store
 import ./access { editor_role }
-import ./decision { Decided, Decision }
+import ./decision { Decided, Decision, Decisions }
 import ./event { Action, Event }
 import ./period { Period }
 import ./policy { Policy }
@@ -26,7 +26,7 @@ pub type State {
   // The key is the normalized spelling, which keeps its macrons.
   pub headwords: store.Table<Text, Headword> = store.Table(),
   pub policy: Policy = Policy {},
-  pub readonly decisions: store.Table<Text, Decided> = store.Table(),  // by normalized spelling
+  pub readonly decisions: Decisions = store.Table(),
   events: store.Table<EventKey, Action, store.OnDisk, EventIndexes> = store.Table(),
 }
 
@@ -260,6 +260,15 @@ pub fn State.visits_with_failures(self, period: Period) -> List<Text> {
 // The terms that the claims use.
 
 pub spec fn State.has_headword(self, text: Text) -> Bool { @headwords.row(text) is not none }
+
+// The spelling has a `refer` or an `ignore` that's in force.
+pub spec fn State.dismisses(self, text: Text) -> Bool {
+  not @has_headword(text) and match @decisions.row(text)?.decision {
+    some(:ignore) => true
+    some(:refer(headwords)) => any headword in headwords { @has_headword(headword) }
+    some(:write) | none => false
+  }
+}
 
 spec fn State.allows(self, spelling: Text, change: Decision?) -> Bool {
   match change {

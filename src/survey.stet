@@ -30,9 +30,10 @@ pub fn Survey.new(state: State, period: Period) -> Survey {
   claim result.period == period
     and result.policy == state.policy
     and result.speller == Speller(state.policy)
-  claim every text: Text { result.dictionary.has(text) == state.has_headword(text) }
+  claim agrees_with(result.dictionary, state)
 
-  // Each miss and each retry happened in the visit that it names, and agrees with the headwords.
+  // Each miss and each retry happened in the visit that it names, and agrees with the headwords
+  // and the decisions.
   claim result.is_backed_by(state)
 
   // Each attempt of each visit that the index finds is counted once, by its verdict.
@@ -41,7 +42,7 @@ pub fn Survey.new(state: State, period: Period) -> Survey {
   }
 
   speller = Speller(state.policy)
-  dictionary = Dictionary(state.headwords.all().keys(), speller)
+  dictionary = Dictionary(state.headwords.all().keys(), speller, state.decisions)
   var survey = Survey { period, policy: state.policy, speller, dictionary }
   visits = state.visits_with_failures(period)
   survey.add_visits(visits, state)
@@ -51,7 +52,7 @@ pub fn Survey.new(state: State, period: Period) -> Survey {
 fn Survey.add_visits(edit self, visits: [Text], state: State) {
   proved require visits.all_distinct(visit => visit)
   proved require @missing.is_empty() and @unconfirmed.is_empty() and @retries.is_empty()
-  proved require every text: Text { @dictionary.has(text) == state.has_headword(text) }
+  proved require agrees_with(@dictionary, state)
   claim @is_backed_by(state)
   claim @has_counted_just(visits, state)
 
@@ -105,18 +106,21 @@ fn Survey.add_attempt(edit self, visit: Str, at: Moment, attempt: Attempt, opene
   claim every finding: Finding {
     @count(visit, finding)
       == (old self).count(visit, finding)
-        + if has_finding(verdict_on(attempt, @dictionary, @speller), finding) { 1 } else { 0 }
+        + if counts_for(attempt, finding, @dictionary, @speller) { 1 } else { 0 }
   }
 
   claim every events: List<Event> {
     if is_drawn_from(attempt, events) and @period.has(at) { @only_gained(old self, visit, events) }
   }
 
+  // A spelling is dismissed only once it's been judged, so that no other takes its place.
   match judge(attempt, @dictionary, @speller) {
     :settled => {}
+    :missing(word) | :unconfirmed(word) if @dictionary.dismisses(word.text) => {}
     :missing(word) => @missing.push(Miss { visit, at, word, opened_instead })
     :unconfirmed(word) => @unconfirmed.push(Miss { visit, at, word, opened_instead })
     :corrected(corrections) => for correction in corrections {
+      if @dictionary.dismisses(correction.spelling) { continue }
       found_by = attempt.last_search().word.text
       @retries.push(Retry { visit, at, correction, found_by, searches: attempt.searches.size })
     }

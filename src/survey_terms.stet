@@ -1,6 +1,13 @@
 // The terms that the claims on a survey use. None of this runs.
 part of survey
 
+pub spec fn agrees_with(dictionary: Dictionary, state: State) -> Bool {
+  every text: Text {
+    dictionary.has(text) == state.has_headword(text)
+      and dictionary.dismisses(text) == state.dismisses(text)
+  }
+}
+
 pub spec fn Survey.is_backed_by(self, state: State) -> Bool {
   (every miss in @missing {
     is_stored_miss(state, miss.visit, miss.word.text) and @period.has(miss.at)
@@ -13,9 +20,10 @@ pub spec fn Survey.is_backed_by(self, state: State) -> Bool {
     }
 }
 
-// The visit searched for just this text and got no results, and it isn't a headword.
+// The visit searched for just this text and got no results, and it isn't a headword or dismissed.
 pub spec fn is_stored_miss(state: State, visit: Text, text: Text) -> Bool {
   not state.has_headword(text)
+    and not state.dismisses(text)
     and any event: Event { state.has_event(visit, event) and event.is_failure_of(text) }
 }
 
@@ -45,6 +53,7 @@ spec fn Survey.is_miss_in(self, miss: Miss, visit: Text, events: [Event]) -> Boo
   miss.visit == visit
     and @period.has(miss.at)
     and not @dictionary.has(miss.word.text)
+    and not @dictionary.dismisses(miss.word.text)
     and any event in events { event.is_failure_of(miss.word.text) }
 }
 
@@ -53,6 +62,7 @@ spec fn Survey.is_retry_in(self, retry: Retry, visit: Text, events: [Event]) -> 
   retry.visit == visit
     and @period.has(retry.at)
     and not @dictionary.has(spelling)
+    and not @dictionary.dismisses(spelling)
     and @dictionary.has(headword)
     and (any event in events { event.is_failure_of(spelling) })
     and any event in events { event.action == :opened(headword) }
@@ -67,6 +77,19 @@ spec fn Survey.count(self, visit: Text, finding: Finding) -> Int {
     :unconfirmed(text) => @unconfirmed.count(miss => miss.visit == visit and miss.word.text == text)
     :corrected(correction) =>
       @retries.count(retry => retry.visit == visit and retry.correction == correction)
+  }
+}
+
+// The attempt's verdict has this finding, and the editors haven't dismissed its spelling.
+spec fn counts_for(
+  attempt: Attempt,
+  finding: Finding,
+  dictionary: Dictionary,
+  speller: Speller,
+) -> Bool {
+  has_finding(verdict_on(attempt, dictionary, speller), finding) and match finding {
+    :missing(text) | :unconfirmed(text) => not dictionary.dismisses(text)
+    :corrected(correction) => not dictionary.dismisses(correction.spelling)
   }
 }
 
@@ -92,8 +115,7 @@ spec fn count_due(
   speller: Speller,
 ) -> Int {
   linked.count(
-    attempt => is_in(period, attempt)
-      and has_finding(verdict_on(attempt, dictionary, speller), finding)
+    attempt => is_in(period, attempt) and counts_for(attempt, finding, dictionary, speller)
   )
 }
 

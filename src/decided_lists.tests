@@ -1,0 +1,105 @@
+// What the editors' decisions do to the lists of a running server.
+import server/scenarios { kill, start }
+import ./scene {
+  add_headwords, decide, delete_headword, editor, opened, post_events, searched, with_server,
+}
+import ./shorthand
+
+with scenarios
+
+// Starts with these visits, each made so many times, and with its steps a second apart.
+fn with_visits(visits: [(Int, Str)], scene: fn()) {
+  with_server(() => {
+    add_headwords(["kaka", "kākā", "keke", "marae", "rōpū"])
+    var events = List<Text>()
+    for kind, (times, steps) in visits {
+      for time in 0..times {
+        for second, event in shorthand.visit(steps) {
+          events.push(match event.action {
+            :searched(query, results) => searched("v{kind}-{time}", second, query, results)
+            :opened(headword) => opened("v{kind}-{time}", second, headword)
+          })
+        }
+      }
+    }
+
+    expect post_events(events).status() == 200
+    scene()
+  })
+}
+
+const lists: List<Text> = ["/missing-words", "/cross-references", "/unconfirmed-spellings"]
+
+fn bodies() -> List<Text> { lists.map(path => editor().get(path).body) }
+
+fn field(path: Str, name: Str) -> Text { editor().get(path).json_at("items.{name}") }
+
+// Writes out every row of the three lists, with its visits.
+fn listed() -> List<Text> {
+  lists.flat_map(path => {
+    page = editor().get(path)
+    List.filled_by(page.int_at("total"), index => {
+      row = "items.{index}"
+      name = match path {
+        "/missing-words" => "missing {page.text_at("{row}.word")}"
+        "/cross-references" => "{page.text_at("{row}.spelling")}>{page.text_at("{row}.headword")}"
+        else => "unconfirmed {page.text_at("{row}.spelling")}"
+      }
+
+      "{name} {page.int_at("{row}.visits")}"
+    })
+  })
+}
+
+const parrots: [(Int, Str)] = [(3, "kaakaa? kākā >kākā"), (1, "kaakaa?")]
+
+test "a referred spelling is off the lists until it's cleared" {
+  with_visits(parrots, () => {
+    undecided = bodies()
+    decide([" KAAKAA >kākā"])
+    expect listed().is_empty()
+    kill()
+    start([])
+    expect listed().is_empty()
+
+    decide(["kaakaa=clear"])
+    expect listed() == ["kaakaa>kākā 3"] and field("/cross-references", "0.gave_up") == "1"
+    expect bodies() == undecided
+  })
+}
+
+test "a refer has no effect while its headwords are all deleted" {
+  with_visits(parrots, () => {
+    decide(["kaakaa>kākā,kaka"])
+    delete_headword("kaka")
+    expect listed().is_empty()
+    delete_headword("kākā")
+    expect listed() == ["missing kaakaa 1", "unconfirmed kaakaa 4"]
+    out_of_force = bodies()
+
+    add_headwords(["kākā"])
+    expect listed().is_empty()
+    delete_headword("kākā")
+    decide(["kaakaa=clear"])
+    expect bodies() == out_of_force
+  })
+}
+
+test "an ignored spelling passes nothing on, and others in its attempts keep their evidence" {
+  with_visits([(3, "ropu? rōpu? rōpū >rōpū"), (3, "waea? wāea?"), (2, "kekē? kēkē?")], () => {
+    expect listed() == ["missing wāea 3", "ropu>rōpū 3", "rōpu>rōpū 3", "unconfirmed kēkē 2"]
+    decide(["ropu=ignore", "wāea=ignore", "kēkē=ignore"])
+    expect listed() == ["rōpu>rōpū 3"]
+  })
+}
+
+const broadcasts: [(Int, Str)] = [(4, "paho?"), (2, "pāho?"), (1, "paaho?")]
+
+test "a dismissed spelling is out of a missing row's name, spellings and counts" {
+  with_visits(broadcasts, () => {
+    decide([each("paho=ignore", "paho>keke")])
+    expect listed() == ["missing pāho 3"] and field("/missing-words", "0.attempts") == "3"
+    expect field("/missing-words", "0.spellings")
+      == `[{"text":"pāho","attempts":2},{"text":"paaho","attempts":1}]`
+  })
+}
