@@ -1,7 +1,7 @@
 // What the editors' decisions do to the lists of a running server.
 import server/scenarios { kill, start }
 import ./scene {
-  add_headwords, decide, delete_headword, editor, opened, post_events, searched, with_server,
+  add_headwords, decide, delete_headword, editor, opened, post_events, searched, site, with_server,
 }
 import ./shorthand
 
@@ -101,5 +101,41 @@ test "a dismissed spelling is out of a missing row's name, spellings and counts"
     expect listed() == ["missing pāho 3"] and field("/missing-words", "0.attempts") == "3"
     expect field("/missing-words", "0.spellings")
       == `[{"text":"pāho","attempts":2},{"text":"paaho","attempts":1}]`
+  })
+}
+
+fn opened_instead() -> Text { field("/missing-words", "0.opened_instead") }
+
+test "a word to write comes back from the cross-references, with all of its visits" {
+  with_visits([(50, "marau?"), (3, "marau? marae >marae")], () => {
+    expect listed() == ["marau>marae 3"]
+    decide(["marau=write"])
+    expect listed() == ["missing marau 53"] and field("/missing-words", "0.attempts") == "53"
+    expect opened_instead() == `[{"text":"marae","attempts":3}]`
+    expect site().get("/redirects").json_at("redirects") == "[]"
+
+    add_headwords(["marau"])
+    expect listed().is_empty()
+    delete_headword("marau")
+    expect listed() == ["missing marau 53"]
+  })
+}
+
+test "an attempt at a word to write counts for nothing else" {
+  with_visits([(3, "keekee? kēkē? keke >keke"), (2, "kēkē? keekee?"), (1, "keekee?")], () => {
+    expect listed() == ["keekee>keke 3", "kēkē>keke 3"]
+    decide(["kēkē=write"])
+    expect listed() == ["missing kēkē 5", "unconfirmed keekee 1"]
+    expect field("/missing-words", "0.attempts") == "5"
+    expect field("/missing-words", "0.spellings") == `[{"text":"kēkē","attempts":5}]`
+    expect opened_instead() == `[{"text":"keke","attempts":3}]`
+    expect field("/unconfirmed-spellings", "0.gave_up") == "1"
+  })
+}
+
+test "a word to write shows the first entry that was opened, or the one that visitors turned to" {
+  with_visits([(2, "marau? marae >keke >marae"), (1, "marau? rōpū >rōpū")], () => {
+    decide(["marau=write"])
+    expect opened_instead() == `[{"text":"keke","attempts":2},{"text":"rōpū","attempts":1}]`
   })
 }

@@ -36,6 +36,9 @@ pub fn Dictionary.dismisses(self, text: Str) -> Bool {
   @decision_in_force(text) is some(:refer(_) | :ignore)
 }
 
+// Returns whether the editors mean to write an entry with exactly this spelling.
+pub fn Dictionary.is_to_write(self, text: Str) -> Bool { @decision_in_force(text) is some(:write) }
+
 fn Dictionary.decision_in_force(self, text: Str) -> Decision? {
   decision = (try @decisions.get(text)).decision
   if decision.is_in_force(text, spelling => @has(spelling)) { decision } else { none }

@@ -4,7 +4,7 @@ part of list_routes
 
 // Each row's visits are different ones, that each failed to find its spelling and opened its
 // headword. The spelling isn't on the editors' list of headwords, and the headword is. Nor has the
-// spelling been referred or ignored.
+// spelling been referred or ignored, or marked as a word to write.
 pub fn suggestions_have_stored_evidence(state: State, period: Period) -> ProofOnly<Bool> {
   claim result
 
@@ -60,7 +60,8 @@ pub fn missing_words_are_missing(state: State, period: Period) -> ProofOnly<Bool
   )
 }
 
-// The same is true of each unconfirmed spelling, and it only ever led to a headword.
+// The same is true of each unconfirmed spelling. It's no word to write, and it only ever led to a
+// headword.
 pub fn unconfirmed_spellings_are_not_headwords(state: State, period: Period) -> ProofOnly<Bool> {
   claim result
 
@@ -68,6 +69,7 @@ pub fn unconfirmed_spellings_are_not_headwords(state: State, period: Period) -> 
   proof_only(
     every row in rows {
       is_lacked(state, row.spelling)
+        and not state.is_to_write(row.spelling)
         and every lead in row.led_to { state.has_headword(lead.headword) }
     }
   )

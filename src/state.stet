@@ -270,6 +270,10 @@ pub spec fn State.dismisses(self, text: Text) -> Bool {
   }
 }
 
+pub spec fn State.is_to_write(self, text: Text) -> Bool {
+  not @has_headword(text) and @decisions.row(text)?.decision is some(:write)
+}
+
 spec fn State.allows(self, spelling: Text, change: Decision?) -> Bool {
   match change {
     none => true

@@ -5,6 +5,7 @@ pub spec fn agrees_with(dictionary: Dictionary, state: State) -> Bool {
   every text: Text {
     dictionary.has(text) == state.has_headword(text)
       and dictionary.dismisses(text) == state.dismisses(text)
+      and dictionary.is_to_write(text) == state.is_to_write(text)
   }
 }
 
@@ -13,7 +14,9 @@ pub spec fn Survey.is_backed_by(self, state: State) -> Bool {
     is_stored_miss(state, miss.visit, miss.word.text) and @period.has(miss.at)
   })
     and (every miss in @unconfirmed {
-      is_stored_miss(state, miss.visit, miss.word.text) and @period.has(miss.at)
+      is_stored_miss(state, miss.visit, miss.word.text)
+        and not state.is_to_write(miss.word.text)
+        and @period.has(miss.at)
     })
     and every retry in @retries {
       is_stored_retry(state, retry.visit, retry.correction) and @period.has(retry.at)
@@ -27,9 +30,10 @@ pub spec fn is_stored_miss(state: State, visit: Text, text: Text) -> Bool {
     and any event: Event { state.has_event(visit, event) and event.is_failure_of(text) }
 }
 
-// The visit also opened just that entry, which is a headword.
+// The visit also opened just that entry, which is a headword, and the spelling isn't to be written.
 pub spec fn is_stored_retry(state: State, visit: Text, correction: Correction) -> Bool {
   is_stored_miss(state, visit, correction.spelling)
+    and not state.is_to_write(correction.spelling)
     and state.has_headword(correction.headword)
     and any event: Event {
       state.has_event(visit, event) and event.action == :opened(correction.headword)
@@ -42,7 +46,8 @@ spec fn Survey.only_gained(self, earlier: Survey, visit: Text, events: [Event]) 
     earlier.missing.has(miss) or @is_miss_in(miss, visit, events)
   })
     and (every miss in @unconfirmed {
-      earlier.unconfirmed.has(miss) or @is_miss_in(miss, visit, events)
+      earlier.unconfirmed.has(miss)
+        or (@is_miss_in(miss, visit, events) and not @dictionary.is_to_write(miss.word.text))
     })
     and every retry in @retries {
       earlier.retries.has(retry) or @is_retry_in(retry, visit, events)
@@ -63,6 +68,7 @@ spec fn Survey.is_retry_in(self, retry: Retry, visit: Text, events: [Event]) -> 
     and @period.has(retry.at)
     and not @dictionary.has(spelling)
     and not @dictionary.dismisses(spelling)
+    and not @dictionary.is_to_write(spelling)
     and @dictionary.has(headword)
     and (any event in events { event.is_failure_of(spelling) })
     and any event in events { event.action == :opened(headword) }

@@ -39,10 +39,16 @@ pub fn judge(attempt: Attempt, dictionary: Dictionary, speller: Speller) -> Verd
     }
   }
 
-  // A successful retry is never overlooked.
+  // An attempt at words to write counts for the last of them, and no other verdict names one.
+  claim if last_to_write(attempt, dictionary) is some(word) { result == :missing(word) }
+  claim if result is :unconfirmed(word) { not dictionary.is_to_write(word.text) }
+  claim every correction in result.corrections() { not dictionary.is_to_write(correction.spelling) }
+
+  // In any other attempt, a successful retry is never overlooked.
   claim every search in attempt.searches {
     every headword in attempt.opened {
-      if is_unanswered(search, attempt)
+      if last_to_write(attempt, dictionary) is none
+          and is_unanswered(search, attempt)
           and not dictionary.has(search.word.text)
           and dictionary.has(headword) {
         gives_credit(result.corrections(), search.word, speller.word(headword), attempt, speller)
@@ -66,7 +72,7 @@ pub fn judge(attempt: Attempt, dictionary: Dictionary, speller: Speller) -> Verd
 
   // Any other attempt counts for its last miss, unless we have that word. It's missing unless it
   // resembles a headword, or a search that worked.
-  claim match result {
+  claim last_to_write(attempt, dictionary) is not none or match result {
     :corrected(_) => true
     :settled => if last_miss(attempt) is some(word) { dictionary.has(word.text) } else { true }
     :missing(word) => last_miss(attempt) == word
@@ -78,6 +84,10 @@ pub fn judge(attempt: Attempt, dictionary: Dictionary, speller: Speller) -> Verd
   }
 
   misses = find_misses(attempt)
+  if misses.last_where(search => dictionary.is_to_write(search.word.text)) is some(wanted) {
+    return :missing(wanted.word)
+  }
+
   corrections = find_corrections(attempt, misses, dictionary, speller)
   if not corrections.is_empty() { return :corrected(corrections) }
 
@@ -125,6 +135,14 @@ spec fn is_unanswered(search: Search, attempt: Attempt) -> Bool {
 
 spec fn last_miss(attempt: Attempt) -> Word? {
   index = try attempt.searches.find_last_where(search => is_unanswered(search, attempt))
+  attempt.searches[index].word
+}
+
+spec fn last_to_write(attempt: Attempt, dictionary: Dictionary) -> Word? {
+  index = try attempt.searches.find_last_where(search => {
+    is_unanswered(search, attempt) and dictionary.is_to_write(search.word.text)
+  })
+
   attempt.searches[index].word
 }
 

@@ -1,11 +1,15 @@
 import ./attempts
+import ./decision { Decision }
 import ./policy { Policy }
 import ./shorthand { headwords, visit }
+import ./state { State }
 
 // Writes out the verdict on a visit's only attempt.
-fn judged(steps: Str) -> Text {
+fn judged(steps: Str, to_write: [Str] = []) -> Text {
+  var state = State()
+  state.decide(to_write.map(word => (copy word, some(Decision.write))), "hine", Moment.epoch())
   speller = Speller(Policy {})
-  dictionary = Dictionary(headwords, speller)
+  dictionary = Dictionary(headwords, speller, state.decisions)
   linked = attempts.link(visit(steps), speller, 60s)
   expect linked.size == 1
   match judge(linked[0], dictionary, speller) {
@@ -68,4 +72,22 @@ test "a familiar spelling is unconfirmed until one of our entries is opened" {
 
 test "a search that works when it's repeated is no misspelling" {
   expect judged("family? family >whānau") == "settled"
+}
+
+test "a word to write is missing, whatever came before or after it" {
+  steps = each("kēkē?", "kēkē? keke", "keekee? kēkē? keke >keke", "kēkē? keekee?", "kēkē? keke?")
+  expect judged(steps, to_write: ["kēkē"]) == "missing kēkē"
+}
+
+test "of several words to write in an attempt, the last counts" {
+  expect judged("paho? pāho? paaho?", to_write: ["paho", "pāho"]) == "missing pāho"
+  expect judged("paho? pāho? paho? paaho?", to_write: ["paho", "pāho"]) == "missing paho"
+}
+
+test "a word to write changes nothing unless a whole search for that very word failed" {
+  expect judged("roroh? rorohiko?", to_write: ["roroh"]) == "missing rorohiko"
+  expect judged("tane? tne? tāne >tāne", to_write: ["tne"]) == "tane>tāne"
+  expect judged("family? family >whānau", to_write: ["family"]) == "settled"
+  expect judged("keekee? kēkē >keke", to_write: ["kēkē"]) == "keekee>keke"
+  expect judged("kaka? kākā >kākā", to_write: ["kaka"]) == "settled"
 }
