@@ -111,6 +111,7 @@ test "a word to write comes back from the cross-references, with all of its visi
     expect listed() == ["marau>marae 3"]
     decide(["marau=write"])
     expect listed() == ["missing marau 53"] and field("/missing-words", "0.attempts") == "53"
+    expect to_write() == "true"
     expect opened_instead() == `[{"text":"marae","attempts":3}]`
     expect site().get("/redirects").json_at("redirects") == "[]"
 
@@ -137,5 +138,31 @@ test "a word to write shows the first entry that was opened, or the one that vis
   with_visits([(2, "marau? marae >keke >marae"), (1, "marau? rōpū >rōpū")], () => {
     decide(["marau=write"])
     expect opened_instead() == `[{"text":"keke","attempts":2},{"text":"rōpū","attempts":1}]`
+  })
+}
+
+fn to_write() -> Text { field("/missing-words", "0.to_write") }
+
+test "a word to write names its row, and never shares it with another" {
+  with_visits(broadcasts, () => {
+    expect listed() == ["missing paho 7"] and to_write() == "false"
+    decide(["pāho=write"])
+    expect listed() == ["missing pāho 7"] and to_write() == "true"
+    decide(["paho=write"])
+    expect listed() == ["missing paho 5", "missing pāho 2"] and to_write() == "true"
+    expect field("/missing-words", "0.spellings.1.text") == `"paaho"`
+    decide(["paho=ignore"])
+    expect listed() == ["missing pāho 3"] and to_write() == "true"
+    expect field("/missing-words", "0.spellings")
+      == `[{"text":"pāho","attempts":2},{"text":"paaho","attempts":1}]`
+  })
+}
+
+test "decisions don't change which searches are half typed" {
+  with_visits([(3, "ropu? rōpu? rōpū >rōpū"), (3, "roroh? rorohiko?"), (3, "waea? wāea?")], () => {
+    decide(["ropu=ignore", "wāea=ignore", "roroh=write"])
+    expect listed() == ["missing rorohiko 3", "rōpu>rōpū 3"] and to_write() == "false"
+    decide(["rorohiko=ignore"])
+    expect listed() == ["rōpu>rōpū 3"]
   })
 }

@@ -38,7 +38,7 @@ proof fn name_visits(state: State, gathered: Survey, row: cross_references.Cross
 }
 
 // Someone failed to find each missing word and each of its spellings, and none is a headword, or
-// has been referred or ignored.
+// has been referred or ignored. A row is `to_write` just if the editors decided so of its word.
 pub fn missing_words_are_missing(state: State, period: Period) -> ProofOnly<Bool> {
   claim result
 
@@ -55,6 +55,7 @@ pub fn missing_words_are_missing(state: State, period: Period) -> ProofOnly<Bool
   proof_only(
     every row in rows {
       is_lacked(state, row.word)
+        and row.to_write == state.is_to_write(row.word)
         and every spelling in row.spellings { is_lacked(state, spelling.text) }
     }
   )

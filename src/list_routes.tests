@@ -92,7 +92,7 @@ test "a word is missing until the editors write it" {
     ]
     expect post_events(events).status() == 200
     expect editor().get("/missing-words").json_at("items")
-      == `[{"word":"rorohiko","visits":3,"attempts":3,`
+      == `[{"word":"rorohiko","to_write":false,"visits":3,"attempts":3,`
         + `"spellings":[{"text":"rorohiko","attempts":2},{"text":"roorohiko","attempts":1}],`
         + `"opened_instead":[{"text":"hiko","attempts":1}]}]`
 

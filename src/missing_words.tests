@@ -1,7 +1,7 @@
 import ./shorthand { survey_of }
 
-fn listed(visits: [Str]) -> List<Text> {
-  ranked(survey_of(visits)).map(row => "{row.word} {row.visits}/{row.attempts}")
+fn listed(visits: [Str], to_write: [Str] = []) -> List<Text> {
+  ranked(survey_of(visits, to_write)).map(row => "{row.word} {row.visits}/{row.attempts}")
 }
 
 test "many visits outrank one persistent visitor, and ties go by spelling" {
@@ -35,4 +35,30 @@ test "a typo stops being missing once it has a cross-reference" {
   retry = "whnaau? whānau >whānau"
   expect listed(["whnaau?", retry, retry]) == ["whnaau 1/1"]
   expect listed(["whnaau?", retry, retry, retry]).is_empty()
+}
+
+test "a spelling that matches several words to write joins the first in Unicode order" {
+  visits = ["pāho?", "pāho?", "pahō?", "pāhotia?", "waea?"]
+  expect listed(visits, to_write: ["pāho", "pahō"]) == ["pahō 2/2", "pāho 2/2", "waea 1/1"]
+  expect listed(["ara?", "arahia?", "arahi?"], to_write: ["arahi", "ara"])
+    == ["ara 2/2", "arahi 1/1"]
+}
+
+test "spellings join a word to write that they match, even if they don't match one another" {
+  expect listed(["ara?", "arahia?", "arahi?"], to_write: ["arahia"]) == ["arahia 3/3"]
+  expect listed(["ara?", "arahia?", "arahi?"], to_write: ["ara"]) == ["ara 2/2", "arahi 1/1"]
+  expect listed(["rorohiko?", "rorohika?"], to_write: ["rorohiko"])
+    == ["rorohika 1/1", "rorohiko 1/1"]
+}
+
+test "a word to write with no attempts in the period has no row, and changes no other" {
+  visits = ["paho?", "paaho?", "+86400 pāho?"]
+  expect listed(visits, to_write: ["pāho", "waea"]) == ["paaho 2/2"]
+  expect listed(["paho? pāho?", "paaho?"], to_write: ["paho", "pāho"]) == ["pāho 2/2"]
+}
+
+test "a word to write names its row, even if ten other spellings are commoner" {
+  endings = ["tia", "hia", "kia", "mia", "ria", "na", "nga", "tanga", "hanga", "manga"]
+  visits = endings.map(ending => "pāho{ending}? +61 pāho{ending}?") + ["pāho?"]
+  expect listed(visits.map(steps => steps[..]), to_write: ["pāho"]) == ["pāho 11/21"]
 }

@@ -1,5 +1,6 @@
 // A short way to write a visit in a test.
 import time { Date }
+import ./decision { Decision }
 import ./event { Event }
 import ./period { Period }
 import ./state { State }
@@ -44,4 +45,12 @@ pub fn day(number: u8) -> Period {
   Period { from: Date.from_day_number(number), to: Date.from_day_number(number) }
 }
 
-pub fn survey_of(visits: [Str]) -> Survey { Survey(state_with(visits), day(0)) }
+pub fn mark_to_write(edit state: State, words: [Str]) {
+  state.decide(words.map(word => (copy word, some(Decision.write))), "hine", Moment.epoch())
+}
+
+pub fn survey_of(visits: [Str], to_write: [Str] = []) -> Survey {
+  var state = state_with(visits)
+  mark_to_write(edit state, to_write)
+  Survey(state, day(0))
+}

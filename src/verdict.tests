@@ -1,13 +1,12 @@
 import ./attempts
-import ./decision { Decision }
 import ./policy { Policy }
-import ./shorthand { headwords, visit }
+import ./shorthand { headwords, mark_to_write, visit }
 import ./state { State }
 
 // Writes out the verdict on a visit's only attempt.
 fn judged(steps: Str, to_write: [Str] = []) -> Text {
   var state = State()
-  state.decide(to_write.map(word => (copy word, some(Decision.write))), "hine", Moment.epoch())
+  mark_to_write(edit state, to_write)
   speller = Speller(Policy {})
   dictionary = Dictionary(headwords, speller, state.decisions)
   linked = attempts.link(visit(steps), speller, 60s)
