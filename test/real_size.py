@@ -37,8 +37,8 @@ def server(folder):
         process.wait(30)
 
 
-def call(method, path, body=None, token=EDITOR, status=200):
-    data = None if body is None else json.dumps(body, ensure_ascii=False).encode()
+def call(method, path, body=None, token=EDITOR, status=200, escapes=False):
+    data = None if body is None else json.dumps(body, ensure_ascii=escapes).encode()
     headers = {"authorization": f"Bearer {token}", "content-type": "application/json"}
     request = urllib.request.Request(os.environ["URL"] + path, data, headers, method=method)
     try:
@@ -275,8 +275,91 @@ def ways_to_mix(first, second):
     }
 
 
+def decide(decisions):
+    for batch in batches(decisions, 500):
+        assert call("POST", "/decisions", {"decisions": batch}, escapes=True) == {"saved": len(batch)}
+
+
+def read_pages(name, token=EDITOR):
+    cursor = ""
+    while cursor is not None:
+        page = call("GET", f"/{name}?limit=1000&cursor={cursor}", token=token)
+        yield from page[name]
+        cursor = page["next"]
+
+
+def check_largest_decisions():
+    """Full batches of the longest decisions, with every wide character sent as an escape."""
+    headwords = [WIDE + "😀😁😀" + last for last in "😅😄😃😂😆"]
+    call("POST", "/headwords", {"headwords": headwords})
+    spellings = [f"{WIDE}{number:04}" for number in range(1500)]
+    decide({"spelling": spelling, "decision": "refer", "headwords": headwords} for spelling in spellings)
+
+    listed = [(row["spelling"], row["headwords"]) for row in read_pages("decisions")]
+    assert listed == [(spelling, headwords) for spelling in spellings]
+    published = [(row["spelling"], row["headword"]) for row in read_pages("redirects", SITE)]
+    assert published == sorted(itertools.product(spellings, headwords))
+
+
+def check_cost_of_decisions(name, path, decisions):
+    """A list takes about as long with these decisions as with none, and is the same once they're cleared."""
+    def seconds():
+        return min(timeit.repeat(lambda: call("GET", path), number=1, repeat=3))
+
+    undecided = call("GET", path)
+    without = within = float("inf")
+    for _ in range(5):  # It tries again if it has to, since a busy machine can slow either.
+        without = min(without, seconds())
+        decide(decisions)
+        within = min(within, seconds())
+        decided = call("GET", path)
+        decide({"spelling": sent["spelling"], "decision": "clear"} for sent in decisions)
+        if within <= 1.5 * without:
+            break
+    print(f"{name}: {within / without:.2f} times as long as with no decisions", flush=True)
+    assert within <= 1.5 * without, name
+    assert call("GET", path) == undecided
+    return decided
+
+
+def many_decisions():
+    """Of these 20,000, some are about spellings in the busy site's traffic."""
+    for number, root in enumerate(ROOTS[:10_000]):
+        yield {"spelling": f"pū{root}ko", "decision": "write" if number % 2 else "ignore"}
+        yield {"spelling": f"whaa{root}", "decision": "refer", "headwords": ["whāhahaha"]}
+
+
+def check_busy_decisions():
+    page = check_cost_of_decisions("a busy site", "/missing-words?limit=500", list(many_decisions()))
+    assert page["total"] == 500 and all(row["to_write"] for row in page["items"])
+
+
+def check_quiet_decisions():
+    """With few searches and headwords, reading every decision would be most of a list's work."""
+    call("POST", "/headwords", {"headwords": ["whāhahaha"]})
+    post_events(itertools.islice(traffic(), 1000))
+    check_cost_of_decisions("a quiet site", "/missing-words", list(many_decisions()))
+
+
+def check_like_words_to_write():
+    """20,000 words to write all match one another, and as many other spellings."""
+    spellings = sorted(map("".join, itertools.islice(itertools.product(["pa", "pā"], repeat=16), 40_000)))
+    post_events(event("search", str(n), n, query=query, results=0) for n, query in enumerate(spellings))
+    decisions = [{"spelling": spelling, "decision": "write"} for spelling in spellings[1::2]]
+    page = check_cost_of_decisions("like words to write", "/missing-words", decisions)
+    assert page["total"] == 20_000
+    assert (page["items"][0]["word"], page["items"][0]["visits"]) == (spellings[1], 20_001)
+
+
 with server("busy"):
     check_busy_site()
+    check_busy_decisions()
+with server("quiet"):
+    check_quiet_decisions()
+with server("like"):
+    check_like_words_to_write()
+with server("decisions"):
+    check_largest_decisions()
 with server("largest"):
     check_largest_requests()
 with server("retyping"):
