@@ -45,12 +45,17 @@ pub fn missing_words_are_missing(state: State, period: Period) -> ProofOnly<Bool
   gathered = Survey(state, period)
   rows = missing_words.ranked(gathered)
   prove every row in rows {
-    missing_words.has_spelling(gathered.missing, row.word) and every spelling in row.spellings {
-      missing_words.has_spelling(gathered.missing, spelling.text)
-    }
+    row.to_write == gathered.dictionary.is_to_write(row.word)
+      and missing_words.has_spelling(gathered.missing, row.word)
+      and every spelling in row.spellings {
+        missing_words.has_spelling(gathered.missing, spelling.text)
+      }
   } by {
     missing_words.names_misses(row, gathered)
   }
+
+  prove every row in rows { row.to_write == state.is_to_write(row.word) }
+  prove every miss in gathered.missing { is_lacked(state, miss.word.text) }
 
   proof_only(
     every row in rows {

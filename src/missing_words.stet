@@ -87,10 +87,26 @@ fn group_by_word(misses: [Miss], dictionary: Dictionary) -> Map<Heading, List<Mi
     prove misses.sum(miss => one(miss)) == misses.size
   }
 
+  prove every heading, group in groups {
+    every miss in group {
+      misses.has(miss) and heading.is_picked_by(to_write, miss.word)
+    }
+  }
+
+  prove every miss in misses {
+    every row: Text? {
+      if to_write.picks(miss.word, row) { belongs_with(miss.word, row, misses, dictionary) }
+    }
+  } by {
+    words_to_write.picks_rightly(to_write, miss, misses, dictionary)
+  }
+
   groups
 }
 
 fn heading_for(word: Word, to_write: WordsToWrite, sharers: Map<Text, Int>) -> Heading {
+  claim result.is_picked_by(to_write, word)
+
   if to_write.row_for(word) is some(name) {
     :to_write(name)
   } else {
@@ -140,6 +156,13 @@ spec fn Heading.suits(self, word: Word, misses: [Miss], dictionary: Dictionary) 
   match self {
     :to_write(name) => belongs_with(word, name, misses, dictionary)
     :form(form) => belongs_with(word, none, misses, dictionary) and word.forms.has(form)
+  }
+}
+
+spec fn Heading.is_picked_by(self, to_write: WordsToWrite, word: Word) -> Bool {
+  match self {
+    :to_write(name) => to_write.picks(word, name)
+    :form(form) => to_write.picks(word, none) and word.forms.has(form)
   }
 }
 

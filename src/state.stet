@@ -138,6 +138,9 @@ pub data VisitIsFull { event_index: Int }
 pub fn State.record(edit self, batch: [(Text, Event)]) -> Int {
   claim @keeps_events_of(old self)
 
+  // Searches change nothing that the redirects are made from.
+  claim identical(self, State { ..old self, events: @events })
+
   // Every event of an accepted batch is stored, none twice, and nothing else is.
   claim if succeeds { @holds_just(batch, old self) }
   claim if (old self).has_no_repeats() { @has_no_repeats() }

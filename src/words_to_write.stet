@@ -21,21 +21,23 @@ pub fn WordsToWrite.new(misses: [Miss], dictionary: Dictionary) -> WordsToWrite 
 }
 
 fn WordsToWrite.add(edit self, word: Word) {
+  claim every text: Text {
+    @words.has(text) == ((old @words).has(text) or text == word.text)
+  }
+
+  claim @has_filed(word.text, word.forms, old self)
+
   _ = @words.add(word.text)
-  for form in word.forms {
+  for done, form in word.forms {
+    invariant @has_filed(word.text, word.forms[..done], old self)
+
     if @first_by_form.get(form) is some(first) and first <= word.text { continue }
     @first_by_form[form] = word.text
   }
 }
 
 pub fn WordsToWrite.row_for(self, word: Word) -> Text? {
-  claim every misses: List<Miss> {
-    every dictionary: Dictionary {
-      if @are_from(misses, dictionary) and misses.any(miss => miss.word == word) {
-        belongs_with(word, result, misses, dictionary)
-      }
-    }
-  }
+  claim @picks(word, result)
 
   if @words.has(word.text) { return word.text }
   word.forms.filter_map(form => @first_by_form.get(form).map(first => copy first)).min()
@@ -45,6 +47,7 @@ pub fn WordsToWrite.row_for(self, word: Word) -> Text? {
 
 // A word to write has its own row. Another spelling joins the first that it matches, if any does.
 pub spec fn belongs_with(word: Word, row: Text?, misses: [Miss], dictionary: Dictionary) -> Bool {
+  opaque
   if dictionary.is_to_write(word.text) { return row == word.text }
   (row is none or any miss in misses { may_join(word, miss, dictionary) and row == miss.word.text })
     and every miss in misses {
@@ -54,6 +57,35 @@ pub spec fn belongs_with(word: Word, row: Text?, misses: [Miss], dictionary: Dic
 
 spec fn may_join(word: Word, miss: Miss, dictionary: Dictionary) -> Bool {
   dictionary.is_to_write(miss.word.text) and any form in word.forms { miss.word.forms.has(form) }
+}
+
+spec fn WordsToWrite.has_filed(self, text: Text, forms: [Text], earlier: WordsToWrite) -> Bool {
+  every form: Text {
+    before = earlier.first_by_form.get(form)
+    is_first = forms.has(form) and not (before is some(first) and first <= text)
+    if is_first { @first_by_form.get(form) == text } else { @first_by_form.get(form) == before }
+  }
+}
+
+pub spec fn WordsToWrite.picks(self, word: Word, row: Text?) -> Bool {
+  opaque
+  if @words.has(word.text) { return row == word.text }
+  (row is none or any form in word.forms { @first_by_form.get(form) == row })
+    and every form in word.forms {
+      if @first_by_form.get(form) is some(first) { row is some(name) and name <= first }
+    }
+}
+
+pub proof fn picks_rightly(
+  to_write: WordsToWrite,
+  miss: Miss,
+  misses: [Miss],
+  dictionary: Dictionary,
+) {
+  require to_write.are_from(misses, dictionary), misses.has(miss)
+  claim every row: Text? {
+    if to_write.picks(miss.word, row) { belongs_with(miss.word, row, misses, dictionary) }
+  }
 }
 
 pub spec fn WordsToWrite.are_from(self, misses: [Miss], dictionary: Dictionary) -> Bool {
