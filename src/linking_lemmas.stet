@@ -22,15 +22,6 @@ pub proof fn retyping_keeps_open(visit: Visit, attempt: Attempt, at: Int, to: In
   require visit.has_run(attempt.searches), visit.has_entries(attempt, at)
   require visit.completes_retyping(attempt.searches, to)
   claim attempt.opened.is_empty() and visit.events[at].at - attempt.last_search().at <= visit.window
-
-  in_order(visit, attempt.searches)
-}
-
-proof fn in_order(visit: Visit, searches: [Search]) {
-  require visit.has_run(searches)
-  claim every search in searches { search.position <= searches[searches.size - 1].position }
-
-  if searches.size > 1 { in_order(visit, searches[..searches.size - 1]) }
 }
 
 pub proof fn run_is_drawn_from(visit: Visit, attempt: Attempt) {

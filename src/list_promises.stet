@@ -54,9 +54,6 @@ pub fn missing_words_are_missing(state: State, period: Period) -> ProofOnly<Bool
     missing_words.names_misses(row, gathered)
   }
 
-  prove every row in rows { row.to_write == state.is_to_write(row.word) }
-  prove every miss in gathered.missing { is_lacked(state, miss.word.text) }
-
   proof_only(
     every row in rows {
       is_lacked(state, row.word)

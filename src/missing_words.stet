@@ -81,8 +81,6 @@ fn group_by_word(misses: [Miss], dictionary: Dictionary) -> Map<Heading, List<Mi
       groups,
       miss => one(miss),
     )
-    prove groups.entry_list().sum(entry => entry.value.sum(miss => one(miss)))
-      == misses.sum(miss => one(miss))
     sizes_add_up(groups.entry_list())
     prove misses.sum(miss => one(miss)) == misses.size
   }

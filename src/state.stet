@@ -230,21 +230,6 @@ pub fn State.events_of(self, visit: Str) -> List<Event> {
   rows = @events.all().under(visit).to_list()
   events = rows.map(((key, action)) => Event { at: key.1, action })
   prove every (key, action) in rows { key.0 == visit and @events.row(key) == action }
-  prove every (key, action) in rows { @has_event(visit, Event { at: key.1, action }) }
-  prove every event in events { @has_event(visit, event) }
-  prove every key: EventKey {
-    if key.0 == visit and @events.row(key) is not none { rows.map(row => row.0).has(key) }
-  }
-
-  prove every key: EventKey {
-    if key.0 == visit and @events.row(key) is some(action) { rows.has((key, action)) }
-  }
-
-  prove every key: EventKey {
-    if key.0 == visit and @events.row(key) is some(action) {
-      events.has(Event { at: key.1, action })
-    }
-  }
 
   events
 }

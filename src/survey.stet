@@ -62,10 +62,8 @@ fn Survey.add_visits(edit self, visits: [Text], state: State) {
     invariant every other: Text { visits[..done].has(other) or @has_none_of(other) }
 
     events = state.events_of(visit)
-    prove @has_none_of(visit)
     spec before = self
     @add_visit(visit, events)
-    prove are_events_of(state, visit, events) and @has_counted(visit, events)
     prove @has_counted_stored(visit, state)
     prove every other in visits[..done] { @has_counted_stored(other, state) } by {
       stays_counted(before, self, visit, other, state)
@@ -91,7 +89,6 @@ fn Survey.add_visit(edit self, visit: Str, events: [Event]) {
           + count_due(linked[..index], finding, @period, @dictionary, @speller)
     }
 
-    prove is_drawn_from(attempt, events)
     failure = attempt.searches.first_where(search => not search.has_results) else continue
     if @period.has(failure.at) {
       @add_attempt(visit, failure.at, attempt, next_opened(linked, index, window))
