@@ -1,8 +1,8 @@
 # Notes
 
 ## Open questions
-- **Does `saved` count a `clear` that had nothing to forget?** Yes, it's the size of the batch, so sending one again gets the same answer.
-- **What's `opened_instead` if an attempt at a word to write opened nothing?** The first entry of an attempt that quickly followed it, as for any missing word. So deciding to write *rorohiko* doesn't hide that people turned to *hiko*.
+- **May an entry be corrected to a spelling that's already another headword?** No, that gets a 409 and changes nothing. It would merge the two, which rule 1 forbids for *kaka* and *kākā*. Other pairs are refused too, since *kaka* could reach *kākā* by way of a third spelling, and a merged entry couldn't be corrected back.
+- **Whose is an old spelling once it's a headword again?** Say *kaka* is corrected to *kākā*, and then another *kaka* is added, or corrected to that. By rule 1, an opening of *kaka* counts for *kākā* only if it's dated before that second change, by the site's clock and whenever it arrives. A later one is the new *kaka*'s, even if that's since been deleted.
 
 ## What must always hold
 1. Two headwords that differ only by a macron are never merged. Neither is offered as a misspelling of the other, and evidence for one never counts for the other.
@@ -18,6 +18,8 @@
 11. The site gets only redirects that an editor chose, each from a spelling that isn't a headword to one that is. Searches never change them.
 12. Clearing a decision leaves the lists as if it had never been made.
 13. A decision is about its very spelling, and never changes how searches are linked, or which are half typed.
+14. A correction of a headword is saved whole or not at all, and survives a restart.
+15. Correcting an entry loses none of its redirects, except one from the new spelling itself.
 
 ## Other rules
 - Queries and headwords are stored in lower case, with their spacing tidied and invisible characters removed. So entries that differ only by case are one headword.
@@ -51,10 +53,17 @@
 - An attempt belongs to the UTC day of its first failed search, by the site's clock. One that's dated in the future is stored, and is listed when that day comes.
 - A change to the rules, the headwords or the decisions in force applies to past searches too.
 - A batch of decisions is saved whole or not at all. Its form is checked first, so a 400 comes before any 409. Of a spelling or a headword that's given twice, once tidied, the second is named.
+- `saved` is the size of the batch, so it counts a `clear` that had nothing to forget.
 - A `headwords` that's null is taken as left out. An empty one is refused with any decision.
 - A decision replaces its spelling's earlier one, with a new `editor` and `at` even if it's the same. Its `headwords` stay in the order that they were sent, deleted ones included.
 - A decision is in force unless its spelling is a headword, or it's a `refer` whose headwords have all been deleted. Then it's kept, and has no effect.
 - A spelling with `refer` or `ignore` is left off the three lists, and what would have counted for it passes to no other. Others in its attempts keep their evidence, so it may still show as the search that one was `found_by`, or as an entry that was opened instead.
 - An attempt with a whole failed search for a word with `write` counts once, as missing, for the last such word, and for nothing else. That outranks the rules above for evidence and for the last failed search, but a search that worked when repeated still doesn't count.
+- If an attempt at a word to write opened nothing, its `opened_instead` is the first entry of an attempt that quickly followed it, as for any missing word.
 - A word to write names a row of its own, if an attempt in the period counts for it. It's among the row's `spellings` only if it's one of the ten commonest.
 - Another missing spelling joins the first such word in Unicode order that the rules match it with. It then has no say in how the remaining spellings are grouped.
+- A correction's form is checked first, so a 400 comes before a 404, and that before a 409.
+- A correction changes every `refer` that names the entry, in force or not. If one also names a deleted headword with the new spelling, that's dropped from it, so that none is named twice.
+- A correction moves no decision to another spelling. One about the new spelling is kept out of force, and one that was made about the old spelling comes into force, as when a headword is added or deleted.
+- An entry's old spellings count for its latest one even if that's deleted, so adding it again brings all of its evidence back.
+- An entry that's corrected to a deleted headword's spelling takes over that one's evidence and redirects, as a newly added headword would, and keeps them through later corrections.
