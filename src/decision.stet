@@ -22,3 +22,16 @@ pub fn Decision.is_in_force(self, spelling: Str, is_headword: fn(Str) -> Bool) -
     :write | :ignore => true
   }
 }
+
+// Puts `to` in the place of `from`, in each `refer` that names it.
+pub fn correct_refers(edit decisions: Decisions, from: Text, to: Text, editor: Str, now: Moment) {
+  for row in (copy decisions).all() {
+    :refer(headwords) = row.value().decision else continue
+    if not headwords.has(from) { continue }
+
+    // It may also name a deleted headword that was spelled `to`.
+    corrected =
+      headwords.filter(text => text != to).map(text => copy if text == from { to } else { text })
+    decisions.put(row.key(), Decided { decision: :refer(corrected), editor, at: now })
+  }
+}

@@ -1,6 +1,8 @@
 import tasks
-import server/scenarios { Reply, as_user, kill, move_clock, power_loss, start }
-import ./scene { add_headwords, decide, delete_headword, editor, post_decisions, with_server }
+import server/scenarios { Reply, kill, move_clock, power_loss, start }
+import ./scene {
+  add_headwords, decide, delete_headword, editor, other_editor, post_decisions, with_server,
+}
 
 with scenarios
 
@@ -39,8 +41,8 @@ test "a decision replaces or clears that very spelling's, and no like one's" {
   with_headwords(() => {
     decide(["paho>kaka", "pāho=write", "paaho=write"])
     move_clock(1h)
-    tama = as_user("tama").with_header("authorization", "Bearer [REDACTED]")
-    reply = tama.post("/decisions", `{"decisions":[{"spelling":"Paho","decision":"ignore"}]}`)
+    reply =
+      other_editor().post("/decisions", `{"decisions":[{"spelling":"Paho","decision":"ignore"}]}`)
     expect reply.int_at("saved") == 1
     decide(["paaho=clear", "waea=clear", "keke=clear"])
     expect stored() == "paho pāho"

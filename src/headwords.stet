@@ -5,12 +5,13 @@ import server/http { Request, Response }
 import server/verbs { Verbs }
 import ./access { Editor }
 import ./paging { Wanted }
-import ./state { database }
+import ./state { Uncorrectable, database }
 import ./typed { Typed, normalize }
 
 pub fn add_routes(edit router: http.Router<Text>) {
   router.read("GET /headwords", list)
   router.write("POST /headwords", add)
+  router.write("PATCH /headwords/:headword*", correct)
   router.write("DELETE /headwords/:headword*", remove)
 }
 
@@ -34,6 +35,34 @@ fn add(editor: Editor, request: Request, new: NewHeadwords) -> Response {
     added = state.add_headwords(spellings, tx.now)
     http.json_of(200, Added { added, total: state.headwords.size() })
   })
+}
+
+data NewSpelling is Json { spelling: Typed }
+data Corrected is Json { headword: Text }
+
+fn correct(
+  editor: Editor,
+  request: Request,
+  headword: http.WithSlashes,
+  new: NewSpelling,
+) -> Response {
+  from = normalize(headword.text)
+  to = normalize(new.spelling)
+  database.write(request, editor, (state, tx) => {
+    state.correct_headword(from, to, tx.user_id, tx.now) catch Uncorrectable(why) {
+      fail refusal(why)
+    }
+
+    http.json_of(200, Corrected { headword: to })
+  })
+}
+
+fn refusal(why: Uncorrectable) -> error.Error {
+  match why {
+    :no_such_headword => error.not_found()
+    :spelling_taken =>
+      error.with_field(error.conflict("is already a headword", code: "is_headword"), "spelling")
+  }
 }
 
 fn remove(editor: Editor, request: Request, headword: http.WithSlashes) -> Response {

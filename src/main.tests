@@ -9,6 +9,7 @@ with scenarios
 fn expect_editors_routes_refuse(client: TestClient, status: Int) {
   expect client.get("/headwords").status() == status
   expect client.post("/headwords", `{"headwords":["kai"]}`).status() == status
+  expect client.patch("/headwords/kai", `{"spelling":"kāi"}`).status() == status
   expect client.delete("/headwords/kai").status() == status
   expect client.get("/rules").status() == status
   expect client.patch("/rules", `{"typos":false}`).status() == status

@@ -2,16 +2,8 @@ import server/scenarios { anonymous, kill, start }
 import ./decision { Decision }
 import ./paging { PageSize }
 import ./scene {
-  add_headwords, decide, delete_headword, editor, opened, post_events, searched, site, with_server,
-}
-
-fn published(target: Str = "/redirects") -> Text {
-  page = site().get(target)
-  List
-    .filled_by(page.int_at("redirects.size"), row => {
-      "{page.text_at("redirects.{row}.spelling")}>{page.text_at("redirects.{row}.headword")}"
-    })
-    .join(" ")
+  add_headwords, decide, delete_headword, editor, opened, post_events, published, searched, site,
+  with_server,
 }
 
 test "the site gets what an editor referred, whatever was searched for" with scenarios {

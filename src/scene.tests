@@ -18,6 +18,10 @@ pub fn editor() -> TestClient {
   as_user("hine").with_header("authorization", "Bearer [REDACTED]")
 }
 
+pub fn other_editor() -> TestClient {
+  as_user("tama").with_header("authorization", "Bearer [REDACTED]")
+}
+
 pub fn add_headwords(headwords: List<Text>) {
   body = json.object().put("headwords", headwords).finish()
   expect editor().post("/headwords", body).status() == 200
@@ -42,6 +46,27 @@ pub fn decide(written: [Str]) {
 
 pub fn delete_headword(headword: Str) {
   expect editor().delete("/headwords/{headword.percent_encode()}").status() == 204
+}
+
+pub fn patch_headword(client: TestClient, headword: Str, spelling: Str) -> Reply {
+  client.patch(
+    "/headwords/{headword.percent_encode()}",
+    json.object().put("spelling", spelling).finish(),
+  )
+}
+
+pub fn correct(headword: Str, spelling: Str) {
+  expect patch_headword(other_editor(), headword, spelling).text_at("headword") == spelling
+}
+
+// Writes out a page of the redirects, as in "ropu>rōpū ropu>roro".
+pub fn published(target: Str = "/redirects") -> Text {
+  page = site().get(target)
+  List
+    .filled_by(page.int_at("redirects.size"), row => {
+      "{page.text_at("redirects.{row}.spelling")}>{page.text_at("redirects.{row}.headword")}"
+    })
+    .join(" ")
 }
 
 // A time in the hour before a scene starts.

@@ -3,7 +3,7 @@
 import server/saved_state { Tx }
 import server/store
 import ./access { editor_role }
-import ./decision { Decided, Decision, Decisions }
+import ./decision { Decided, Decision, Decisions, correct_refers }
 import ./event { Action, Event }
 import ./period { Period }
 import ./policy { Policy }
@@ -93,6 +93,19 @@ pub fn State.remove_headword(edit self, spelling: Str) -> Bool {
   if not @headwords.has(spelling) { return false }
   @headwords.remove(spelling)
   true
+}
+
+pub type Uncorrectable = no_such_headword | spelling_taken
+
+// Gives the entry that's spelled `from` the spelling `to`.
+pub fn State.correct_headword(edit self, from: Text, to: Text, editor: Str, now: Moment) {
+  entry = @headwords.get(from) else fail Uncorrectable.no_such_headword
+  if to == from { return }
+  if @headwords.has(to) { fail Uncorrectable.spelling_taken }
+
+  @headwords.remove(from)
+  @headwords.insert(to, entry)
+  correct_refers(edit @decisions, from, to, editor, now)
 }
 
 // Why the change at `index` of a batch can't be made. `place` is among its headwords.
