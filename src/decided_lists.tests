@@ -1,53 +1,16 @@
 // What the editors' decisions do to the lists of a running server.
 import server/scenarios { kill, start }
 import ./scene {
-  add_headwords, decide, delete_headword, editor, opened, post_events, searched, site, with_server,
+  add_headwords, bodies, decide, delete_headword, field, listed, post_visits, site, with_server,
 }
-import ./shorthand
 
 with scenarios
 
-// Starts with these visits, each made so many times, and with its steps a second apart.
 fn with_visits(visits: [(Int, Str)], scene: fn()) {
   with_server(() => {
     add_headwords(["kaka", "kākā", "keke", "marae", "rōpū"])
-    var events = List<Text>()
-    for kind, (times, steps) in visits {
-      for time in 0..times {
-        for second, event in shorthand.visit(steps) {
-          events.push(match event.action {
-            :searched(query, results) => searched("v{kind}-{time}", second, query, results)
-            :opened(headword) => opened("v{kind}-{time}", second, headword)
-          })
-        }
-      }
-    }
-
-    expect post_events(events).status() == 200
+    post_visits(visits)
     scene()
-  })
-}
-
-const lists: List<Text> = ["/missing-words", "/cross-references", "/unconfirmed-spellings"]
-
-fn bodies() -> List<Text> { lists.map(path => editor().get(path).body) }
-
-fn field(path: Str, name: Str) -> Text { editor().get(path).json_at("items.{name}") }
-
-// Writes out every row of the three lists, with its visits.
-fn listed() -> List<Text> {
-  lists.flat_map(path => {
-    page = editor().get(path)
-    List.filled_by(page.int_at("total"), index => {
-      row = "items.{index}"
-      name = match path {
-        "/missing-words" => "missing {page.text_at("{row}.word")}"
-        "/cross-references" => "{page.text_at("{row}.spelling")}>{page.text_at("{row}.headword")}"
-        else => "unconfirmed {page.text_at("{row}.spelling")}"
-      }
-
-      "{name} {page.int_at("{row}.visits")}"
-    })
   })
 }
 

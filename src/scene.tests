@@ -2,6 +2,7 @@
 import json
 import server/scenarios { Reply, TestClient, as_user }
 import ./main
+import ./shorthand
 
 pub const tokens: List<Text> = [
   "SITE_TOKENS=site:[REDACTED]",
@@ -95,4 +96,45 @@ pub fn opened(visit: Str, second: Int, headword: Str) -> Text {
 
 pub fn post_events(events: [Text]) -> Reply {
   site().post("/events", `{"events":[` + events.join(",") + "]}")
+}
+
+// Posts these visits, each made so many times, and with its steps a second apart.
+pub fn post_visits(visits: [(Int, Str)], name: Str = "v") {
+  var events = List<Text>()
+  for kind, (times, steps) in visits {
+    for time in 0..times {
+      visit = "{name}{kind}-{time}"
+      for second, event in shorthand.visit(steps) {
+        events.push(match event.action {
+          :searched(query, results) => searched(visit, second, query, results)
+          :opened(headword) => opened(visit, second, headword)
+        })
+      }
+    }
+  }
+
+  expect post_events(events).status() == 200
+}
+
+const lists: List<Text> = ["/missing-words", "/cross-references", "/unconfirmed-spellings"]
+
+pub fn bodies() -> List<Text> { lists.map(path => editor().get(path).body) }
+
+pub fn field(path: Str, name: Str) -> Text { editor().get(path).json_at("items.{name}") }
+
+// Writes out every row of the three lists, with its visits.
+pub fn listed() -> List<Text> {
+  lists.flat_map(path => {
+    page = editor().get(path)
+    List.filled_by(page.int_at("total"), index => {
+      row = "items.{index}"
+      name = match path {
+        "/missing-words" => "missing {page.text_at("{row}.word")}"
+        "/cross-references" => "{page.text_at("{row}.spelling")}>{page.text_at("{row}.headword")}"
+        else => "unconfirmed {page.text_at("{row}.spelling")}"
+      }
+
+      "{name} {page.int_at("{row}.visits")}"
+    })
+  })
 }

@@ -5,6 +5,7 @@ import server/store
 import ./access { editor_role }
 import ./decision { Decided, Decision, Decisions, correct_refers }
 import ./event { Action, Event }
+import ./former_spelling { FormerSpellings }
 import ./period { Period }
 import ./policy { Policy }
 
@@ -27,6 +28,7 @@ pub type State {
   pub headwords: store.Table<Text, Headword> = store.Table(),
   pub policy: Policy = Policy {},
   pub readonly decisions: Decisions = store.Table(),
+  former_spellings: FormerSpellings = store.Table(),
   events: store.Table<EventKey, Action, store.OnDisk, EventIndexes> = store.Table(),
 }
 
@@ -38,10 +40,11 @@ pub const database = saved_state.Database<State>.new()
 
 pub State is saved_state.Stored {
   fn rules(before: State, after: State, edit tx: Tx) {
-    State { decisions, events, headwords, policy } = after
+    State { decisions, events, former_spellings, headwords, policy } = after
 
-    same_dictionary =
-      headwords.all_changes(before.headwords, (_, _, _) => false) and policy == before.policy
+    same_dictionary = headwords.all_changes(before.headwords, (_, _, _) => false)
+      and former_spellings.all_changes(before.former_spellings, (_, _, _) => false)
+      and policy == before.policy
     by_editor = tx.keeps_rule(
       "only an editor changes the headwords or the rules",
       same_dictionary or tx.role >= editor_role,
@@ -106,6 +109,7 @@ pub fn State.correct_headword(edit self, from: Text, to: Text, editor: Str, now:
   @headwords.remove(from)
   @headwords.insert(to, entry)
   correct_refers(edit @decisions, from, to, editor, now)
+  former_spelling.hand_over(edit @former_spellings, from, to)
 }
 
 // Why the change at `index` of a batch can't be made. `place` is among its headwords.
@@ -236,15 +240,22 @@ fn State.add_event(edit self, visit: Text, event: Event, arrival: Int) {
   @events.insert((visit, event.at, arrival), event.action)
 }
 
-// Returns a visit's events in the order that they happened.
+// Returns a visit's events in the order that they happened, with each opened entry as it's spelled
+// now.
 pub fn State.events_of(self, visit: Str) -> List<Event> {
   claim every event: Event { result.has(event) == @has_event(visit, event) }
 
   rows = @events.all().under(visit).to_list()
-  events = rows.map(((key, action)) => Event { at: key.1, action })
+  events = rows.map(((key, action)) => @corrected(Event { at: key.1, action }))
   prove every (key, action) in rows { key.0 == visit and @events.row(key) == action }
 
   events
+}
+
+fn State.corrected(self, take event: Event) -> Event {
+  :opened(spelling) = event.action else return event
+  former = @former_spellings.get(spelling) else return event
+  Event { at: event.at, action: :opened(former.headword) }
 }
 
 pub fn State.visits_with_failures(self, period: Period) -> List<Text> {

@@ -82,10 +82,10 @@ test "the rules refuse a change that loses an event" {
 
 test "the rules refuse a change to the dictionary that isn't an editor's" {
   var after = State {}, tx = saved_state.fake_tx("site", Moment.epoch())
-  if each(true, false) {
-    after.policy.typos = false
-  } else {
-    after.headwords.insert("kai", Headword { added_at: Moment.epoch() })
+  match each(0..3) {
+    0 => after.policy.typos = false
+    1 => after.headwords.insert("kai", Headword { added_at: Moment.epoch() })
+    else => former_spelling.hand_over(edit after.former_spellings, "ropu", "rōpū")
   }
 
   saved_state.run_rules(State {}, after, edit tx)

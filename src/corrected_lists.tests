@@ -1,0 +1,83 @@
+// What correcting a headword does to the lists of a running server.
+import server/scenarios { kill, start }
+import ./scene {
+  add_headwords, bodies, correct, delete_headword, editor, field, listed, patch_headword,
+  post_visits, published, with_server,
+}
+
+with scenarios
+
+fn with_visits(visits: [(Int, Str)], scene: fn()) {
+  with_server(() => {
+    add_headwords(["korero", "marae", "ropu"])
+    post_visits(visits)
+    scene()
+  })
+}
+
+fn headwords() -> Text { editor().get("/headwords").json_at("headwords") }
+
+const groups: [(Int, Str)] = [(3, "roopuu? ropu >ropu"), (1, "roopuu?")]
+
+fn expect_groups_corrected() {
+  expect headwords() == `["korero","marae","rōpū"]`
+  expect listed() == ["roopuu>rōpū 3"] and field("/cross-references", "0.gave_up") == "1"
+  for index in 0..3 {
+    expect field("/cross-references", "0.evidence.{index}.found_by") == `"ropu"`
+  }
+
+  expect published() == ""
+}
+
+test "a corrected entry keeps its evidence, as it was typed" {
+  with_visits(groups, () => {
+    expect patch_headword(editor(), "ropu", " RŌPŪ ").body == `{"headword":"rōpū"}`
+    expect_groups_corrected()
+    kill()
+    start([])
+    expect_groups_corrected()
+  })
+}
+
+test "later visits count for the entry under either spelling, and repeats are still known" {
+  with_visits([(2, "roopuu? ropu >ropu")], () => {
+    expect listed() == ["unconfirmed roopuu 2"]
+    correct("ropu", "rōpū")
+    expect field("/unconfirmed-spellings", "0.led_to") == `[{"headword":"rōpū","visits":2}]`
+    post_visits([(2, "roopuu? ropu >ropu")])
+    post_visits([(1, "roopuu? ropu >ropu"), (1, "roopuu? rōpū >rōpū")], "later")
+    expect listed() == ["roopuu>rōpū 4"] and field("/cross-references", "0.attempts") == "4"
+  })
+}
+
+test "the new spelling leaves the lists, and is what was opened instead" {
+  with_visits([(3, "rōpū? ropu >ropu"), (2, "karapu? ropu >ropu")], () => {
+    expect listed() == ["missing karapu 2", "rōpū>ropu 3"]
+    correct("ropu", "rōpū")
+    expect listed() == ["missing karapu 2"]
+    expect field("/missing-words", "0.opened_instead") == `[{"text":"rōpū","attempts":2}]`
+  })
+}
+
+test "an entry can be corrected again, and back to what it was" {
+  with_visits(groups, () => {
+    at_start = (headwords(), bodies())
+    correct("ropu", "rōpu")
+    correct("rōpu", "rōpū")
+    expect_groups_corrected()
+    correct("rōpū", "ropu")
+    expect (headwords(), bodies()) == at_start
+    correct("ropu", "rōpū")
+    expect_groups_corrected()
+  })
+}
+
+test "a corrected entry's evidence goes when it's deleted, and comes back with it" {
+  with_visits(groups, () => {
+    correct("ropu", "rōpū")
+    delete_headword("rōpū")
+    expect listed() == ["missing roopuu 1", "unconfirmed roopuu 4"]
+    add_headwords(["rōpū"])
+    expect_groups_corrected()
+  })
+}
