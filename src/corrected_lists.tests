@@ -1,5 +1,5 @@
 // What correcting a headword does to the lists of a running server.
-import server/scenarios { kill, start }
+import server/scenarios { kill, move_clock, start }
 import ./scene {
   add_headwords, bodies, correct, delete_headword, editor, field, listed, patch_headword,
   post_visits, published, with_server,
@@ -79,5 +79,35 @@ test "a corrected entry's evidence goes when it's deleted, and comes back with i
     expect listed() == ["missing roopuu 1", "unconfirmed roopuu 4"]
     add_headwords(["rōpū"])
     expect_groups_corrected()
+  })
+}
+
+test "an old spelling that's a headword again gets only the openings since then" {
+  with_visits([(3, "roopuu? ropu >ropu")], () => {
+    correct("ropu", "rōpū")
+    move_clock(90m)
+    if each(true, false) { add_headwords(["ropu"]) } else { correct("marae", "ropu") }
+    expect listed() == ["roopuu>rōpū 3"]
+
+    post_visits([(1, "roopuu? ropu >ropu")], "sent late", hour: 10)
+    post_visits([(3, "roopuu? ropu >ropu")], "since", hour: 11)
+    kill()
+    start([])
+    expect listed() == ["roopuu>rōpū 4", "roopuu>ropu 3"]
+
+    correct("ropu", "ropū")
+    expect listed() == ["roopuu>rōpū 4", "roopuu>ropū 3"]
+    delete_headword("ropū")
+    expect listed() == ["roopuu>rōpū 4"]
+  })
+}
+
+test "two entries that swap spellings keep their own evidence" {
+  with_visits([(3, "kaakaa? kaka >kaka"), (4, "kaakaa? kākā >kākā")], () => {
+    add_headwords(["kaka", "kākā"])
+    for (from, to) in [("kaka", "kakā"), ("kākā", "kaka"), ("kakā", "kākā")] { correct(from, to) }
+    expect listed() == ["kaakaa>kaka 4", "kaakaa>kākā 3"]
+    post_visits([(2, "kaakaa? kaka >kaka")], "since", hour: 10)
+    expect listed() == ["kaakaa>kaka 6", "kaakaa>kākā 3"]
   })
 }

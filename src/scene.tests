@@ -70,9 +70,10 @@ pub fn published(target: Str = "/redirects") -> Text {
     .join(" ")
 }
 
-// A time in the hour before a scene starts.
+// Counts from an hour before a scene starts.
 fn time_at(second: Int) -> Text {
-  "2027-03-01T08:{(second / 60).zero_pad(2)}:{(second % 60).zero_pad(2)}Z"
+  (hour, minute) = (8 + second / 3600, second / 60 % 60)
+  "2027-03-01T{hour.zero_pad(2)}:{minute.zero_pad(2)}:{(second % 60).zero_pad(2)}Z"
 }
 
 pub fn searched(visit: Str, second: Int, query: Str, results: Int) -> Text {
@@ -98,13 +99,15 @@ pub fn post_events(events: [Text]) -> Reply {
   site().post("/events", `{"events":[` + events.join(",") + "]}")
 }
 
-// Posts these visits, each made so many times, and with its steps a second apart.
-pub fn post_visits(visits: [(Int, Str)], name: Str = "v") {
+// Posts these visits, each made so many times, and with its steps a second apart. A scene starts
+// just after 9.
+pub fn post_visits(visits: [(Int, Str)], name: Str = "v", hour: Int = 8) {
   var events = List<Text>()
   for kind, (times, steps) in visits {
     for time in 0..times {
       visit = "{name}{kind}-{time}"
-      for second, event in shorthand.visit(steps) {
+      for step, event in shorthand.visit(steps) {
+        second = (hour - 8) * 3600 + step
         events.push(match event.action {
           :searched(query, results) => searched(visit, second, query, results)
           :opened(headword) => opened(visit, second, headword)

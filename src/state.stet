@@ -79,7 +79,9 @@ pub fn State.add_headwords(edit self, spellings: [Text], now: Moment) -> Int {
 
   size_before = @headwords.size()
   for spelling in spellings {
-    if not @headwords.has(spelling) { @headwords.insert(spelling, Headword { added_at: now }) }
+    if @headwords.has(spelling) { continue }
+    @headwords.insert(spelling, Headword { added_at: now })
+    former_spelling.reclaim(edit @former_spellings, spelling, now)
   }
 
   @headwords.size() - size_before
@@ -110,6 +112,7 @@ pub fn State.correct_headword(edit self, from: Text, to: Text, editor: Str, now:
   @headwords.insert(to, entry)
   correct_refers(edit @decisions, from, to, editor, now)
   former_spelling.hand_over(edit @former_spellings, from, to)
+  former_spelling.reclaim(edit @former_spellings, to, now)
 }
 
 // Why the change at `index` of a batch can't be made. `place` is among its headwords.
@@ -255,7 +258,7 @@ pub fn State.events_of(self, visit: Str) -> List<Event> {
 fn State.corrected(self, take event: Event) -> Event {
   :opened(spelling) = event.action else return event
   former = @former_spellings.get(spelling) else return event
-  Event { at: event.at, action: :opened(former.headword) }
+  Event { at: event.at, action: :opened(former.headword_at(event.at)) }
 }
 
 pub fn State.visits_with_failures(self, period: Period) -> List<Text> {
