@@ -14,6 +14,7 @@ import subprocess
 import time
 import timeit
 import urllib.error
+import urllib.parse
 import urllib.request
 
 VISITS = int(os.environ.get("VISITS", 30_000))
@@ -301,6 +302,33 @@ def check_largest_decisions():
     assert published == sorted(itertools.product(spellings, headwords))
 
 
+def correct(headword, spelling):
+    path = "/headwords/" + urllib.parse.quote(headword, safe="")
+    assert call("PATCH", path, {"spelling": spelling}, escapes=True) == {"headword": spelling}
+
+
+def check_largest_correction():
+    """All of the longest decisions name the longest headword, which gets another such spelling."""
+    before = list(read_pages("redirects", SITE))
+    old, new = before[0]["headword"], WIDE + "😀😁😀😁"
+    correct(old, new)
+    assert list(read_pages("redirects", SITE)) == [
+        row | {"headword": new} if row["headword"] == old else row for row in before
+    ]
+
+
+def check_busy_corrections():
+    """Every entry that the busy site's visitors opened is corrected, and keeps its evidence."""
+    def suggestions():
+        pages = [call("GET", f"/cross-references?limit=500&offset={offset}") for offset in (0, 500)]
+        return [row for page in pages for row in page["items"]]
+
+    before = suggestions()
+    for row in before:
+        correct(row["headword"], row["headword"] + "nui")
+    assert suggestions() == [row | {"headword": row["headword"] + "nui"} for row in before]
+
+
 def check_cost_of_decisions(name, path, decisions):
     """A list takes about as long with these decisions as with none, and is the same once they're cleared."""
     def seconds():
@@ -354,12 +382,14 @@ def check_like_words_to_write():
 with server("busy"):
     check_busy_site()
     check_busy_decisions()
+    check_busy_corrections()
 with server("quiet"):
     check_quiet_decisions()
 with server("like"):
     check_like_words_to_write()
 with server("decisions"):
     check_largest_decisions()
+    check_largest_correction()
 with server("largest"):
     check_largest_requests()
 with server("retyping"):
