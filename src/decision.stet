@@ -25,7 +25,20 @@ pub fn Decision.is_in_force(self, spelling: Str, is_headword: fn(Str) -> Bool) -
 
 // Puts `to` in the place of `from`, in each `refer` that names it.
 pub fn correct_refers(edit decisions: Decisions, from: Text, to: Text, editor: Str, now: Moment) {
-  for row in (copy decisions).all() {
+  claim every text: Text {
+    is_corrected(decisions.row(text), (old decisions).row(text), from, to, editor, now)
+  }
+
+  before = copy decisions
+  for row in before.all() {
+    invariant every text: Text {
+      if _rest.rows_left().has(text) {
+        decisions.row(text) == before.row(text)
+      } else {
+        is_corrected(decisions.row(text), before.row(text), from, to, editor, now)
+      }
+    }
+
     :refer(headwords) = row.value().decision else continue
     if not headwords.has(from) { continue }
 
@@ -33,5 +46,32 @@ pub fn correct_refers(edit decisions: Decisions, from: Text, to: Text, editor: S
     corrected =
       headwords.filter(text => text != to).map(text => copy if text == from { to } else { text })
     decisions.put(row.key(), Decided { decision: :refer(corrected), editor, at: now })
+  }
+}
+
+// The terms that the claims use.
+
+pub spec fn respelled(text: Text, from: Text, to: Text) -> Text {
+  if text == from { to } else { text }
+}
+
+// A `refer` that named `from` has `to` in its place, and the correction's editor and time. Any
+// other decision is as it was.
+pub spec fn is_corrected(
+  after: Decided?,
+  before: Decided?,
+  from: Text,
+  to: Text,
+  editor: Text,
+  at: Moment,
+) -> Bool {
+  if before?.decision is some(:refer(named)) and named.has(from) {
+    after is some(decided)
+      and decided.editor == editor
+      and decided.at == at
+      and decided.decision is :refer(headwords)
+      and headwords == named.filter(text => text != to).map(text => respelled(text, from, to))
+  } else {
+    after == before
   }
 }

@@ -19,7 +19,7 @@ fn list(_: SignedIn<Text>, request: Request, wanted: Wanted) -> Page {
 
 fn page_of(state: State, wanted: Wanted) -> Page {
   // The site gets only what an editor chose, from a spelling that isn't a headword to one that is.
-  claim every redirect in result.redirects { is_published(state, redirect) }
+  claim every redirect in result.redirects { state.redirects(redirect.spelling, redirect.headword) }
 
   // As with the headwords, a cursor that we didn't make gets the first page.
   previous = from_cursor(wanted.cursor) else Redirect { spelling: "", headword: "" }
@@ -34,7 +34,7 @@ fn page_of(state: State, wanted: Wanted) -> Page {
 
 // Returns the redirects that come after `previous`, in order, and stops once it has enough.
 fn following(state: State, previous: Redirect, enough: Int) -> List<Redirect> {
-  claim every redirect in result { is_published(state, redirect) }
+  claim every redirect in result { state.redirects(redirect.spelling, redirect.headword) }
 
   var found = List<Redirect>()
   for row in state.decisions.all().from(previous.spelling) {
@@ -61,13 +61,4 @@ fn from_cursor(cursor: Str) -> Redirect? {
   text = try (try codec.from_base64(cursor)).into_text()
   (spelling, headword) = text.cut('\n')
   Redirect { spelling, headword: try headword }
-}
-
-// The terms that the claims use.
-
-spec fn is_published(state: State, redirect: Redirect) -> Bool {
-  state.decisions.row(redirect.spelling)?.decision is some(:refer(chosen))
-    and chosen.has(redirect.headword)
-    and not state.has_headword(redirect.spelling)
-    and state.has_headword(redirect.headword)
 }

@@ -3,7 +3,7 @@
 import server/saved_state { Tx }
 import server/store
 import ./access { editor_role }
-import ./decision { Decided, Decision, Decisions, correct_refers }
+import ./decision { Decided, Decision, Decisions, correct_refers, is_corrected, respelled }
 import ./event { Action, Event }
 import ./former_spelling { FormerSpellings }
 import ./period { Period }
@@ -77,6 +77,14 @@ pub fn State.add_headwords(edit self, spellings: [Text], now: Moment) -> Int {
     @has_headword(text) == ((old self).has_headword(text) or spellings.has(text))
   }
 
+  // A new headword gets the openings of its spelling from now on, and takes no other entry's.
+  claim every text: Text {
+    every at: Moment {
+      is_taken = spellings.has(text) and not (old self).has_headword(text) and at >= now
+      @entry_opened(text, at) == if is_taken { text } else { (old self).entry_opened(text, at) }
+    }
+  }
+
   size_before = @headwords.size()
   for spelling in spellings {
     if @headwords.has(spelling) { continue }
@@ -90,6 +98,7 @@ pub fn State.add_headwords(edit self, spellings: [Text], now: Moment) -> Int {
 // Returns false if there's no such headword.
 pub fn State.remove_headword(edit self, spelling: Str) -> Bool {
   // Only that very spelling is removed.
+  claim identical(self, State { ..old self, headwords: @headwords })
   claim result == (old self).has_headword(spelling)
   claim every text: Text {
     @has_headword(text) == ((old self).has_headword(text) and text != spelling)
@@ -104,6 +113,49 @@ pub type Uncorrectable = no_such_headword | spelling_taken
 
 // Gives the entry that's spelled `from` the spelling `to`.
 pub fn State.correct_headword(edit self, from: Text, to: Text, editor: Str, now: Moment) {
+  // It's refused just if there's no such entry, or it would be merged with another.
+  claim succeeds
+    == ((old self).has_headword(from) and (to == from or not (old self).has_headword(to)))
+  claim if fails or to == from { identical(self, old self) }
+  claim identical(@events, old @events) and @policy == old @policy
+
+  claim if succeeds {
+    every text: Text {
+      @has_headword(text) == (text == to or ((old self).has_headword(text) and text != from))
+    }
+  }
+
+  claim if succeeds and to != from {
+    every text: Text {
+      is_corrected(@decisions.row(text), (old @decisions).row(text), from, to, editor, now)
+    }
+  }
+
+  // No redirect is lost, except one from the new spelling itself.
+  claim if succeeds {
+    every spelling: Text {
+      every headword: Text {
+        if (old self).redirects(spelling, headword) and spelling != to {
+          @redirects(spelling, respelled(headword, from, to))
+        }
+      }
+    }
+  }
+
+  // The entry keeps its openings, and gets those of its new spelling from now on. No other changes.
+  claim if succeeds and to != from {
+    every text: Text {
+      every at: Moment {
+        @entry_opened(text, at)
+          == if text == to and at >= now {
+            to
+          } else {
+            respelled((old self).entry_opened(text, at), from, to)
+          }
+      }
+    }
+  }
+
   entry = @headwords.get(from) else fail Uncorrectable.no_such_headword
   if to == from { return }
   if @headwords.has(to) { fail Uncorrectable.spelling_taken }
@@ -246,7 +298,7 @@ fn State.add_event(edit self, visit: Text, event: Event, arrival: Int) {
 // Returns a visit's events in the order that they happened, with each opened entry as it's spelled
 // now.
 pub fn State.events_of(self, visit: Str) -> List<Event> {
-  claim every event: Event { result.has(event) == @has_event(visit, event) }
+  claim every event: Event { result.has(event) == @shows_event(visit, event) }
 
   rows = @events.all().under(visit).to_list()
   events = rows.map(((key, action)) => @corrected(Event { at: key.1, action }))
@@ -256,6 +308,8 @@ pub fn State.events_of(self, visit: Str) -> List<Event> {
 }
 
 fn State.corrected(self, take event: Event) -> Event {
+  claim result == @shown(old event)
+
   :opened(spelling) = event.action else return event
   former = @former_spellings.get(spelling) else return event
   Event { at: event.at, action: :opened(former.headword_at(event.at)) }
@@ -289,6 +343,13 @@ pub spec fn State.is_to_write(self, text: Text) -> Bool {
   not @has_headword(text) and @decisions.row(text)?.decision is some(:write)
 }
 
+pub spec fn State.redirects(self, spelling: Text, headword: Text) -> Bool {
+  @decisions.row(spelling)?.decision is some(:refer(chosen))
+    and chosen.has(headword)
+    and not @has_headword(spelling)
+    and @has_headword(headword)
+}
+
 spec fn State.allows(self, spelling: Text, change: Decision?) -> Bool {
   match change {
     none => true
@@ -316,6 +377,23 @@ spec fn State.decided_after(
 pub spec fn State.has_event(self, visit: Text, event: Event) -> Bool {
   opaque
   any arrival: Int { @events.row((visit, event.at, arrival)) == event.action }
+}
+
+// How the entry that had this spelling at that time is spelled now.
+pub spec fn State.entry_opened(self, spelling: Text, at: Moment) -> Text {
+  former_spelling.stands_for(@former_spellings, spelling, at)
+}
+
+// What the lists take an event for. A search stays as it was typed.
+spec fn State.shown(self, event: Event) -> Event {
+  match event.action {
+    :searched(_, _) => event
+    :opened(spelling) => Event { at: event.at, action: :opened(@entry_opened(spelling, event.at)) }
+  }
+}
+
+pub spec fn State.shows_event(self, visit: Text, event: Event) -> Bool {
+  any stored: Event { @has_event(visit, stored) and @shown(stored) == event }
 }
 
 // No two rows have the same visit, time and action.

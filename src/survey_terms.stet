@@ -30,13 +30,16 @@ pub spec fn is_stored_miss(state: State, visit: Text, text: Text) -> Bool {
     and any event: Event { state.has_event(visit, event) and event.is_failure_of(text) }
 }
 
-// The visit also opened just that entry, which is a headword, and the spelling isn't to be written.
+// The visit also opened just that entry, under the spelling that it had then. It's a headword, and
+// the failed spelling isn't to be written.
 pub spec fn is_stored_retry(state: State, visit: Text, correction: Correction) -> Bool {
   is_stored_miss(state, visit, correction.spelling)
     and not state.is_to_write(correction.spelling)
     and state.has_headword(correction.headword)
     and any event: Event {
-      state.has_event(visit, event) and event.action == :opened(correction.headword)
+      state.has_event(visit, event)
+        and event.action is :opened(spelling)
+        and state.entry_opened(spelling, event.at) == correction.headword
     }
 }
 
@@ -142,7 +145,7 @@ spec fn Survey.has_counted(self, visit: Text, events: [Event]) -> Bool {
 }
 
 spec fn are_events_of(state: State, visit: Text, events: [Event]) -> Bool {
-  every event: Event { events.has(event) == state.has_event(visit, event) }
+  every event: Event { events.has(event) == state.shows_event(visit, event) }
 }
 
 spec fn Survey.has_counted_stored(self, visit: Text, state: State) -> Bool {
