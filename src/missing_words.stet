@@ -82,7 +82,6 @@ fn group_by_word(misses: [Miss], dictionary: Dictionary) -> Map<Heading, List<Mi
       miss => one(miss),
     )
     sizes_add_up(groups.entry_list())
-    prove misses.sum(miss => one(miss)) == misses.size
   }
 
   prove every heading, group in groups {

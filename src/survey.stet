@@ -57,17 +57,13 @@ fn Survey.add_visits(edit self, visits: [Text], state: State) {
   claim @has_counted_just(visits, state)
 
   for done, visit in visits {
+    // The prover finds this one by itself, but it's what ties the lists to the stored data.
     invariant @is_backed_by(state)
     invariant every earlier in visits[..done] { @has_counted_stored(earlier, state) }
     invariant every other: Text { visits[..done].has(other) or @has_none_of(other) }
 
     events = state.events_of(visit)
-    spec before = self
     @add_visit(visit, events)
-    prove @has_counted_stored(visit, state)
-    prove every other in visits[..done] { @has_counted_stored(other, state) } by {
-      stays_counted(before, self, visit, other, state)
-    }
   }
 }
 

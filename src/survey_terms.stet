@@ -155,20 +155,6 @@ spec fn Survey.has_counted_stored(self, visit: Text, state: State) -> Bool {
   }
 }
 
-proof fn stays_counted(before: Survey, after: Survey, added: Text, visit: Text, state: State) {
-  require before.has_counted_stored(visit, state),
-    after.differs_only_in(added, before),
-    visit != added
-  require identical(after, Survey {
-    ..before,
-    missing: after.missing,
-    unconfirmed: after.unconfirmed,
-    retries: after.retries,
-  })
-
-  claim after.has_counted_stored(visit, state)
-}
-
 spec fn Survey.has_counted_just(self, visits: [Text], state: State) -> Bool {
   opaque
   (every visit in visits { @has_counted_stored(visit, state) })
