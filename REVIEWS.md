@@ -48,3 +48,55 @@ Two limits aren't in README.md, and no likely input meets them. A full batch of 
 - One batch from eight callers at once, eight corrections of one entry at once, and six kills during corrections and posts.
 - A second server on the same data, data behind a link, and each data file cut to half its size.
 - 60,000 made-up headwords and 300,000 visits, with 1.5 million events. The three lists, read at once, took 14 s, and a post during them took 1 s.
+
+## 2027-01-09, at 07bd8c3
+
+Two more bugs were found, by looking where the review above didn't. The code hasn't changed since, so its bug is still open. Everything below was seen in the built server, with the usual rules, and visits are written in the same way.
+
+### Bug: rubbing out a word that ends in a doubled vowel takes it off the missing words
+
+**Input.** The only headword is *pounamu*. The site posts each key, and has results for the beginning of any headword. Three visits look for *pō*, spelled with a doubled vowel, and then rub it out:
+
+    p po poo? po p
+
+**Right answer.** *poo* is a missing word with 3 visits, as it is after `p po poo?`, and as *pō* is after `p pō? p`. NOTES.md says, of whether an attempt is missing or unconfirmed, that "it makes no difference if the last search is then rubbed out". README.md says that "rubbing a finished search right out changes no row". NOTES.md does let *po* be a respelling of *poo*, but these visitors only passed it on the way to *p*.
+
+**What it did.** There were no missing words. *poo* was an unconfirmed spelling, with no `matches` and no `led_to`.
+
+| Headword | Visits | Without rubbing out | With it |
+|-|-|-|-|
+| *whakamahi* | 3 of `whakamaa? whakama whakam whaka whak wha wh w` | Missing | Unconfirmed |
+| *pounamu* | 5 of `p po poo? po p`, and 2 of `p pō? p` | A missing word with 7 visits | One with 2, and 5 unconfirmed |
+| *kākā* | 3 of `kaakaa? kaakaa kaaka kaak kaa ka k` | No row, since it worked when repeated | Unconfirmed, with `gave_up` 3 |
+
+### Bug: a space counts as one of the five letters that a typo needs
+
+**Input.** With the headword *ia rā* (every day), three visits fail to find *ia wā* (every time), and settle for the other:
+
+    "ia wā"? "ia rā" >"ia rā"
+
+**Right answer.** *ia wā* is a missing word with 3 visits, and *ia rā* was opened instead. README.md allows a typo of one letter only "in a word of five or more", and NOTES.md speaks of "the five letters that it needs". Each of these has four in all. `iawā? iarā >iarā` and `kete? keke >keke` are judged rightly.
+
+**What it did.** It suggested a cross-reference from *ia wā* to *ia rā*, and there were no missing words. It did the same from *ā mua* to *i mua*. With no headwords, `"ia wā"? "ia rā"?` lists only *ia rā*, so the first is lost, against rule 8.
+
+### For the owner to decide
+
+README.md or NOTES.md allows each of these, or leaves it open. The worst come first.
+
+1. **One stray search can split a word's row, and change the ranking.** 50 visits of `kōrero?` and 40 of `kōrerotia?` make one row of 90, above *waea* with 60. After one visit of `kōreroti?`, *waea* is first, *kōrero* has 50 and *kōrerotia* has 41. Real words do it too: one visit each for *whakamā* and *whakamātia* parts *whakamanatia* from *whakamana*. Should a spelling that matches several rows join the busiest?
+2. **Three retries hide a word that many more wanted.** With 100 visits of `marara?` and three of `marara? marama >marama`, *marara* isn't missing. Its one row is a cross-reference that's ranked by 3 visits, though it does show `gave_up` 100.
+3. **Typing on from a retry that worked throws its evidence away.** Three visits of `whanau? whānau "whānau whānui" >whānau` reach no list. Without the phrase, they make a cross-reference.
+4. **A search that's posted twice breaks a change in place.** `tane? tne? tne? tāne >tāne` lists *tne* as missing, and gives *tane* no evidence. A site that posts at each key could send that whenever a macron takes two keys.
+5. **Short words lose their protection in a phrase.** `"te kete"? "te keke" >"te keke"` is evidence for a cross-reference, and *te mā* shares a row with *te manga*. Without *te*, each pair stays apart. Should the least number of letters, for a typo or a stem, apply to each word?
+6. **Sending an old list of headwords again spoils a correction.** Correct *ropu* to *rōpū*, add *ropu* by mistake, and delete it. Later visits of `roopuu? ropu >ropu` are no longer evidence for *rōpū*.
+7. **Spacing, punctuation and other accents make an existing word look missing.** With no retry, *whare kai*, *kiaora*, *kia ora!* and *mâori* are missing words, though we have *wharekai*, *kia ora* and *māori*.
+
+### What else was tried, and held
+
+- 4,800 generated visits, typed key by key, under all eight settings of `macrons`, `doubled_letters` and `typos`. Sending the events twice and shuffled, or repeating the last search, changed no row's spellings or visits. Rubbing out changed one, by the first bug.
+- 5,600 more, with keys skipped or repeated, against the word that each visitor meant. Only the shortest of those that differed were read. They were README.md's limits, or words that had results because they begin a headword.
+- Data from the builds of 12e711a, ed308c6 and 33ef8f5, each killed with 20,000 visits stored. It opened with the same rows and could be corrected. Each older build then refused to start, and did no harm.
+- Files that couldn't grow. Posts got a 507, and after a kill there were just the accepted visits.
+- Nulls, unknown fields, repeated keys and wrong types in rules and events. Visit ids that begin one another, and an attempt that crosses midnight in three time zones.
+- Two editors changing different rules at once, a site with an editor's name and `Idempotency-Key`, and a cursor after a restart and after its headword was deleted.
+- 200,000 visits typed key by key, with random ids and 9.9 million events. The missing words took 35 s, and the server's memory peaked at about 420 MB.
