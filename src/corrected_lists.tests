@@ -1,7 +1,7 @@
 // What correcting a headword does to the lists of a running server.
 import server/scenarios { kill, move_clock, start }
 import ./scene {
-  add_headwords, bodies, correct, delete_headword, editor, field, listed, patch_headword,
+  add_headwords, bodies, correct, decide, delete_headword, editor, field, listed, patch_headword,
   post_visits, published, with_server,
 }
 
@@ -109,5 +109,44 @@ test "two entries that swap spellings keep their own evidence" {
     expect listed() == ["kaakaa>kaka 4", "kaakaa>kākā 3"]
     post_visits([(2, "kaakaa? kaka >kaka")], "since", hour: 10)
     expect listed() == ["kaakaa>kaka 6", "kaakaa>kākā 3"]
+  })
+}
+
+test "an entry has a deleted headword's evidence and redirects only while it has its spelling" {
+  with_server(() => {
+    add_headwords(["kaka", "kākā"])
+    post_visits([(4, "kakka? kaka >kaka"), (3, "kaakaa? kākā >kākā")])
+    decide(["kakaa>kaka", "kaaka>kākā"])
+    at_start = (bodies(), published())
+    delete_headword("kākā")
+    correct("kaka", "kākā")
+    expect listed() == ["kakka>kākā 4", "kaakaa>kākā 3"] and published() == "kaaka>kākā kakaa>kākā"
+
+    kill()
+    start([])
+    if each(true, false) {
+      correct("kākā", "kaka")
+    } else {
+      correct("kākā", "kāka")
+      correct("kāka", "kaka")
+    }
+
+    expect listed() == ["kakka>kaka 4", "unconfirmed kaakaa 3"] and published() == "kakaa>kaka"
+    add_headwords(["kākā"])
+    expect (bodies(), published()) == at_start
+  })
+}
+
+test "what an entry gains under a spelling moves with it, and earlier openings stay behind" {
+  with_server(() => {
+    add_headwords(["kaka"])
+    post_visits([(3, "kaakaa? kākā >kākā")])
+    correct("kaka", "kākā")
+    post_visits([(4, "kākaa? kākā >kākā")], "since", hour: 10)
+    decide(["kaaka>kākā"])
+    move_clock(2h)
+    correct("kākā", "kaka")
+    add_headwords(["kākā"])
+    expect listed() == ["kākaa>kaka 4", "kaakaa>kākā 3"] and published() == "kaaka>kaka"
   })
 }
