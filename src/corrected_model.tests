@@ -1,6 +1,8 @@
-// Generated corrections, against a store that's never corrected and whose visitors opened each
-// entry under its last spelling. The model numbers the entries, and has no table of old spellings.
+// Generated corrections, against a model that numbers the entries and knows which of them owns each
+// opening and each name in a `refer`. The lists have to be those of a store that's never corrected,
+// and whose visitors opened the spellings that the model gives.
 import ./cross_references
+import ./decision { Decision }
 import ./event { Event }
 import ./missing_words
 import ./shorthand { day }
@@ -27,45 +29,88 @@ table Story | steps: Str {
 // Each step is a minute after the last. A visit may be dated before or after its own step.
 type Offset = Int where -3 <= it <= 3
 
+// A decision is about one of those spellings, or about "kaaka" if that's none.
 type Step =
   | add(Spelling)
   | delete(Spelling)
   | correct(Spelling, Spelling)
   | visit(Story, Spelling, Offset)
+  | refer(Spelling?, Spelling, Spelling)
 
 fn time_of(minute: Int) -> Moment { Moment.epoch() + 1h + 1m * minute }
 
+// A spelling's openings over some time, or one name in a `refer`. It counts for whichever headword
+// is spelled `to`, but only its owner's corrections change that.
+data Lead { to: Text, owner: Int? }
+
 type Model {
-  headwords: Set<Text> = Set.of(["kaka", "marae"]),
+  entries: Map<Text, Int> = Map(),  // each headword's number
+  added: Int = 0,
 
-  // Each entry's latest spelling, and each time that an entry took a spelling.
-  names: List<Text> = Spelling.all.map(spelling => copy spelling.text),
-  takings: List<(Int, Spelling, Int)> = [],
+  // Until it's first taken, a spelling's openings are the lead that has its own number.
+  leads: List<Lead> = Spelling.all.map(spelling => Lead { to: spelling.text, owner: none }),
+  takings: List<(Int, Spelling, Int)> = [],  // when an entry took a spelling, and the new lead
+  refers: Map<Text, List<Int>> = Map(),
 }
 
-fn Model.take_spelling(edit self, spelling: Spelling, minute: Int) {
-  if not @headwords.add(spelling.text) { return }
-  @takings.push((minute, spelling, @names.size))
-  @names.push(spelling.text)
+fn Model.new_lead(edit self, headword: Str) -> Int {
+  @leads.push(Lead { to: headword, owner: @entries[headword] })
+  @leads.size - 1
 }
 
-// Returns false if it's refused.
-fn Model.correct(edit self, from: Spelling, to: Spelling, minute: Int) -> Bool {
-  if not @headwords.has(from.text) { return false }
-  if @headwords.has(to.text) { return from == to }
-  _ = @headwords.swap_remove(from.text)
-  for edit name in @names {
-    if name == from.text { name = to.text }
+fn Model.take_spelling(edit self, entry: Int, spelling: Spelling, minute: Int) {
+  @entries[spelling.text] = entry
+  lead = @new_lead(spelling.text)
+  @takings.push((minute, spelling, lead))
+}
+
+fn Model.add(edit self, spelling: Spelling, minute: Int) {
+  if @entries.has(spelling.text) { return }
+  for edit lead in @leads {
+    if lead.to == spelling.text { lead.owner = @added }
   }
 
-  @take_spelling(to, minute)
+  @take_spelling(@added, spelling, minute)
+  @added += 1
+}
+
+// This and the next return false if they're refused.
+fn Model.correct(edit self, from: Spelling, to: Spelling, minute: Int) -> Bool {
+  if @entries.has(to.text) { return from == to }
+  entry = @entries.swap_remove(from.text) else return false
+
+  // A refer that names both keeps just the entry's own name.
+  for _, edit named in @refers {
+    if named.any(lead => @leads[lead].owner == entry) {
+      named.retain(lead => @leads[lead].to != to.text)
+    }
+  }
+
+  for edit lead in @leads {
+    if lead.owner == entry { lead.to = to.text }
+  }
+
+  @take_spelling(entry, to, minute)
   true
 }
 
-// Until it's first taken, a spelling belongs to the entry that has its own number.
+fn Model.refer(edit self, spelling: Str, headwords: [Text]) -> Bool {
+  if @entries.has(spelling) or not headwords.all(text => @entries.has(text)) { return false }
+  var named = List<Int>()
+  for headword in headwords { named.push(@new_lead(headword)) }
+  @refers[spelling] = named
+  true
+}
+
 fn Model.opened(self, spelling: Spelling, minute: Int) -> Text {
   latest = @takings.last_where(taking => taking.1 == spelling and taking.0 <= minute)
-  @names[latest?.2 else Int(spelling)]
+  @leads[latest?.2 else Int(spelling)].to
+}
+
+fn Model.decisions(self) -> List<(Text, Decision)> {
+  @refers.keys().sorted().map(spelling => {
+    (copy spelling, Decision.refer(@refers[spelling].map(lead => copy @leads[lead].to)))
+  })
 }
 
 // Three visits tell the story, which is enough for a cross-reference.
@@ -82,33 +127,65 @@ fn is_accepted(edit state: State, from: Spelling, to: Spelling, minute: Int) -> 
   true
 }
 
-test "the lists are as if each entry had been opened under its last spelling" (steps: List<Step>) {
-  var state = State(), model = Model {}
-  _ = state.add_headwords(model.headwords.keys(), Moment.epoch())
-  for minute, step in steps {
-    match step {
-      :add(spelling) => {
-        _ = state.add_headwords([spelling.text], time_of(minute))
-        model.take_spelling(spelling, minute)
-      }
-      :delete(spelling) => {
-        _ = state.remove_headword(spelling.text)
-        _ = model.headwords.swap_remove(spelling.text)
-      }
-      :correct(from, to) =>
-        expect is_accepted(edit state, from, to, minute) == model.correct(from, to, minute)
-      :visit(story, entry, offset) => record(edit state, minute, story, entry.text, minute + offset)
+fn is_saved(edit state: State, spelling: Str, headwords: List<Text>, minute: Int) -> Bool {
+  state.decide([(spelling, :refer(headwords))], "hine", time_of(minute)) catch _ { return false }
+  true
+}
+
+fn take_step(edit state: State, edit model: Model, step: Step, minute: Int) {
+  match step {
+    :add(spelling) => {
+      _ = state.add_headwords([spelling.text], time_of(minute))
+      model.add(spelling, minute)
     }
+    :delete(spelling) => {
+      _ = state.remove_headword(spelling.text)
+      _ = model.entries.swap_remove(spelling.text)
+    }
+    :correct(from, to) =>
+      expect is_accepted(edit state, from, to, minute) == model.correct(from, to, minute)
+    :visit(story, entry, offset) => record(edit state, minute, story, entry.text, minute + offset)
+    :refer(about, first, second) => {
+      spelling = about?.text else "kaaka"
+      var named: List<Text> = [first.text]
+      named.push_unique(second.text)
+      expect is_saved(edit state, spelling, named, minute) == model.refer(spelling, named)
+    }
+  }
+}
+
+// These leave "kākā" with a past, which generated steps would seldom do by themselves.
+const first_steps: List<Step> = [
+  :add(:kaka),
+  :add(:marae),
+  :add(:long_kaka),
+  :refer(:half_long, :long_kaka, :marae),
+  :refer(none, :long_kaka, :kaka),
+  :delete(:long_kaka),
+]
+
+test "each opening and each refer stays with its own entry, whatever is corrected" (
+  has_past: Bool,
+  later_steps: List<Step>,
+) {
+  steps = first_steps[..if has_past { first_steps.size } else { 2 }] + later_steps
+  var state = State(), model = Model {}
+  for minute, step in steps {
+    take_step(edit state, edit model, step, minute)
+    expect state.headwords.all().keys() == model.entries.keys().sorted()
+    expect state.decisions.all().to_list().map(row => (copy row.0, copy row.1.decision))
+      == model.decisions()
   }
 
   var plain = State()
-  _ = plain.add_headwords(model.headwords.keys(), Moment.epoch())
+  _ = plain.add_headwords(model.entries.keys(), Moment.epoch())
   for minute, step in steps {
     :visit(story, entry, offset) = step else continue
     record(edit plain, minute, story, model.opened(entry, minute + offset), minute + offset)
   }
 
-  expect state.headwords.all().keys() == model.headwords.keys().sorted()
+  // The decisions would hide some of the evidence.
+  state.decide(model.refers.keys().map(text => (copy text, none)), "hine", time_of(steps.size))
   (found, expected) = (Survey(state, day(0)), Survey(plain, day(0)))
   expect missing_words.ranked(found) == missing_words.ranked(expected)
   expect cross_references.ranked(found) == cross_references.ranked(expected)
