@@ -19,7 +19,8 @@
 12. Clearing a decision leaves the lists as if it had never been made.
 13. A decision is about its very spelling, and never changes how searches are linked, or which are half typed.
 14. A correction of a headword is saved whole or not at all, and survives a restart.
-15. Correcting an entry loses none of its redirects, except one from the new spelling itself.
+15. Correcting an entry loses none of its own redirects, except one from the new spelling itself.
+16. Corrections never leave an entry with another's redirects or evidence once it no longer has that one's spelling.
 
 ## Other rules
 - Queries and headwords are stored in lower case, with their spacing tidied and invisible characters removed. So entries that differ only by case are one headword.
@@ -63,7 +64,9 @@
 - A word to write names a row of its own, if an attempt in the period counts for it. It's among the row's `spellings` only if it's one of the ten commonest.
 - Another missing spelling joins the first such word in Unicode order that the rules match it with. It then has no say in how the remaining spellings are grouped.
 - A correction's form is checked first, so a 400 comes before a 404, and that before a 409.
-- A correction changes every `refer` that names the entry, in force or not. If one also names a deleted headword with the new spelling, that's dropped from it, so that none is named twice.
+- A correction changes each of the entry's own `refer`s, in force or not. If one also names a deleted headword with the new spelling, that's dropped from it for good, so that none is named twice.
 - A correction moves no decision to another spelling. One about the new spelling is kept out of force, and one that was made about the old spelling comes into force, as when a headword is added or deleted.
 - An entry's old spellings count for its latest one even if that's deleted, so adding it again brings all of its evidence back.
-- An entry that's corrected to a deleted headword's spelling takes over that one's evidence and redirects, as a newly added headword would, and keeps them through later corrections.
+- An entry inherits the past of a spelling that it's corrected to: a deleted headword's evidence, a `refer` that named that headword, and openings dated earlier that were no entry's. That counts for it only while it has the spelling, and stays behind when it's corrected again. Everything else is its own, including a `refer` that named both, or was saved since.
+- An inherited `refer` keeps its `editor` and `at`, and is still inherited after another of its headwords is corrected.
+- An entry that's added owns all that its spelling has then, even what a deleted entry had only inherited.

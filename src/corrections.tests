@@ -110,6 +110,45 @@ test "a refer that also names a deleted headword with the new spelling names it 
     correct("ropu", "rōpū")
     expect decided("0.headwords") == `["marae","rōpū"]`
     expect published() == "roopuu>marae roopuu>rōpū"
+    correct("rōpū", "ropu")
+    expect decided("0.headwords") == `["marae","ropu"]`
+  })
+}
+
+fn with_inherited_refer(scene: fn()) {
+  with_decisions(() => {
+    add_headwords(["kōrero"])
+    decide(["koorero>kōrero,marae", "roopuu=clear"])
+    delete_headword("kōrero")
+    before = decided("0")
+    move_clock(1h)
+    correct("korero", "kōrero")
+    expect decided("0") == before and published() == "koorero>kōrero koorero>marae"
+    scene()
+  })
+}
+
+test "an inherited refer stays behind untouched, even if its other entry has been corrected" {
+  with_inherited_refer(() => {
+    if each(true, false) { correct("marae", "mārae") }
+    before = decided("0")
+    move_clock(1h)
+    correct("kōrero", "korero")
+    expect decided("0") == before
+  })
+}
+
+test "an inherited refer is the entry's own once it's saved again, or the entry is added afresh" {
+  with_inherited_refer(() => {
+    if each(true, false) {
+      decide(["koorero>kōrero,marae"])
+    } else {
+      delete_headword("kōrero")
+      add_headwords(["kōrero"])
+    }
+
+    correct("kōrero", "korero")
+    expect published() == "koorero>korero koorero>marae"
   })
 }
 

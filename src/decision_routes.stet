@@ -41,7 +41,7 @@ fn list(_: Editor, request: Request, wanted: Wanted) -> Page {
 }
 
 fn show(spelling: Str, decided: Decided, state: State) -> Listed {
-  Decided { decision, editor, at } = decided
+  Decided { decision, editor, at, inherited: _ } = decided
   Listed {
     spelling,
     decision: match decision {

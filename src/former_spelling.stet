@@ -1,20 +1,21 @@
 // The spellings that entries had before they were corrected. Stored events never change, so an
 // opened headword is looked up here whenever it's read.
 import server/store
-import ./decision { respelled }
+import ./move { Move }
 
 // The spelling became a headword again, perhaps of another entry.
-pub data Reuse { since: Moment, headword: Text }
+pub data Reuse { since: Moment, headword: Text, is_inherited: Bool = false }
 
-// Each `headword` is how an entry that had this spelling is spelled now.
-pub data FormerSpelling { headword: Text, reuses: List<Reuse> = [] }
+// Each `headword` is how an entry that had this spelling is spelled now, and `is_inherited` is the
+// mark (move.stet) on the openings that count for it.
+pub data FormerSpelling { headword: Text, reuses: List<Reuse> = [], is_inherited: Bool = false }
 
-// The key is the former spelling.
+// The key is a spelling that an entry has been corrected from or to.
 pub type FormerSpellings = store.Table<Text, FormerSpelling>
 
 // Returns the entry that someone who opened this spelling at that time was reading.
 pub fn FormerSpelling.headword_at(self, at: Moment) -> Text {
-  claim result == @holder(at)
+  claim result == @lead(at).headword
 
   @reuses.last_where(reuse => reuse.since <= at)?.headword else @headword
 }
@@ -23,24 +24,39 @@ fn FormerSpelling.has_stood_for(self, headword: Text) -> Bool {
   @headword == headword or @reuses.any(reuse => reuse.headword == headword)
 }
 
-fn FormerSpelling.replace_headword(edit self, from: Text, to: Text) {
-  claim every at: Moment { @holder(at) == respelled((old self).holder(at), from, to) }
+fn FormerSpelling.follow(edit self, move: Move) {
+  claim every at: Moment { @lead(at) == (old self).lead(at).after(move) }
 
-  if @headword == from { @headword = to }
-  for edit reuse in @reuses {
-    if reuse.headword == from { reuse.headword = to }
+  follow(edit @headword, edit @is_inherited, move)
+  for edit reuse in @reuses { follow(edit reuse.headword, edit reuse.is_inherited, move) }
+  prove @reuses.size == (old @reuses).size and every index, reuse in @reuses {
+    reuse.since == (old @reuses)[index].since
+      and reuse.lead() == (old @reuses)[index].lead().after(move)
   }
 }
 
-// Has `from`, and every other spelling, stand for `to` whenever it stood for `from`.
-pub fn hand_over(edit former: FormerSpellings, from: Text, to: Text) {
+fn follow(edit headword: Text, edit is_inherited: Bool, move: Move) {
+  if move.takes(headword, is_inherited) {
+    headword = move.to
+    is_inherited = false
+  } else if headword == move.to {
+    is_inherited = true
+  }
+}
+
+// Has the entry's own openings count for its new spelling, and marks those that already did.
+pub fn hand_over(edit former: FormerSpellings, move: Move) {
   claim every text: Text {
     every at: Moment {
-      stands_for(former, text, at) == respelled(stands_for(old former, text, at), from, to)
+      lead_of(former, text, at) == lead_of(old former, text, at).after(move)
     }
   }
 
+  claim former.row(move.to) is not none
+
+  Move { from, to, .. } = move
   if not former.has(from) { former.insert(from, FormerSpelling { headword: from }) }
+  if not former.has(to) { former.insert(to, FormerSpelling { headword: to }) }
   before = copy former
   for row in before.all() {
     invariant every text: Text {
@@ -51,14 +67,14 @@ pub fn hand_over(edit former: FormerSpellings, from: Text, to: Text) {
       every at: Moment {
         _rest.rows_left().has(text)
           or not before.contents().has(text)
-          or stands_for(former, text, at) == respelled(stands_for(before, text, at), from, to)
+          or lead_of(former, text, at) == lead_of(before, text, at).after(move)
       }
     }
 
     invariant every text: Text { former.contents().has(text) == before.contents().has(text) }
 
-    if row.value().has_stood_for(from) {
-      _ = former.update(row.key(), spelling => spelling.replace_headword(from, to))
+    if row.value().has_stood_for(from) or row.value().has_stood_for(to) {
+      _ = former.update(row.key(), spelling => spelling.follow(move))
     }
   }
 }
@@ -67,8 +83,12 @@ pub fn hand_over(edit former: FormerSpellings, from: Text, to: Text) {
 pub fn reclaim(edit former: FormerSpellings, headword: Text, now: Moment) {
   claim every text: Text {
     every at: Moment {
-      stands_for(former, text, at)
-        == if text == headword and at >= now { headword } else { stands_for(old former, text, at) }
+      lead_of(former, text, at)
+        == if text == headword and at >= now {
+          Lead { headword, is_inherited: false }
+        } else {
+          lead_of(old former, text, at)
+        }
     }
   }
 
@@ -77,11 +97,26 @@ pub fn reclaim(edit former: FormerSpellings, headword: Text, now: Moment) {
 
 // The terms that the claims use.
 
-pub spec fn stands_for(former: FormerSpellings, text: Text, at: Moment) -> Text {
-  if former.row(text) is some(spelling) { spelling.holder(at) } else { text }
+// The headword that an opening counts for, and its mark.
+pub spec data Lead { headword: Text, is_inherited: Bool }
+
+pub spec fn lead_of(former: FormerSpellings, text: Text, at: Moment) -> Lead {
+  spelling = former.row(text) else return Lead { headword: text, is_inherited: false }
+  spelling.lead(at)
 }
 
-pub spec fn FormerSpelling.holder(self, at: Moment) -> Text {
-  index = @reuses.find_last_where(reuse => reuse.since <= at) else return @headword
-  @reuses[index].headword
+spec fn FormerSpelling.lead(self, at: Moment) -> Lead {
+  index = @reuses.find_last_where(reuse => reuse.since <= at)
+    else return Lead { headword: @headword, is_inherited: @is_inherited }
+  @reuses[index].lead()
+}
+
+spec fn Reuse.lead(self) -> Lead { Lead { headword: @headword, is_inherited: @is_inherited } }
+
+spec fn Lead.after(self, move: Move) -> Lead {
+  if @headword == move.from and (move.is_first or not @is_inherited) {
+    Lead { headword: move.to, is_inherited: false }
+  } else {
+    Lead { headword: @headword, is_inherited: @is_inherited or @headword == move.to }
+  }
 }

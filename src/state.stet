@@ -6,10 +6,13 @@ import ./access { editor_role }
 import ./decision { Decided, Decision, Decisions, correct_refers, is_corrected, respelled }
 import ./event { Action, Event }
 import ./former_spelling { FormerSpellings }
+import ./move { Move }
 import ./period { Period }
 import ./policy { Policy }
 
-pub data Headword { added_at: Moment }
+// An entry that was saved before there was `is_corrected` counts as added under its present
+// spelling.
+pub data Headword { added_at: Moment, is_corrected: Bool = false }
 
 // An event's visit, its time, and how many of that visit's events arrived before it, which orders
 // those with the same time.
@@ -51,8 +54,12 @@ pub State is saved_state.Stored {
     )
     proved require by_editor
 
-    editors_own = decisions.all_changes(before.decisions, (_, _, new) => {
-      tx.role >= editor_role and (new is none or new?.editor == tx.user_id)
+    // Marking a refer as inherited changes nothing that its editor decided.
+    editors_own = decisions.all_changes(before.decisions, (_, was, new) => {
+      tx.role >= editor_role
+        and (new is none
+          or new?.editor == tx.user_id
+          or (new?.decision == was?.decision and new?.editor == was?.editor and new?.at == was?.at))
     })
 
     decided_by_editor =
@@ -84,6 +91,9 @@ pub fn State.add_headwords(edit self, spellings: [Text], now: Moment) -> Int {
       @entry_opened(text, at) == if is_taken { text } else { (old self).entry_opened(text, at) }
     }
   }
+
+  // All that leads to a new headword is its own.
+  claim every text: Text { @is_corrected(text) == (old self).is_corrected(text) }
 
   size_before = @headwords.size()
   for spelling in spellings {
@@ -127,43 +137,62 @@ pub fn State.correct_headword(edit self, from: Text, to: Text, editor: Str, now:
 
   claim if succeeds and to != from {
     every text: Text {
-      is_corrected(@decisions.row(text), (old @decisions).row(text), from, to, editor, now)
+      @is_corrected(text) == (text == to or ((old self).is_corrected(text) and text != from))
     }
   }
 
-  // No redirect is lost, except one from the new spelling itself.
+  spec expected = Move { from, to, is_first: not (old self).is_corrected(from) }
+
+  claim if succeeds and to != from {
+    every text: Text {
+      is_corrected(@decisions.row(text), (old @decisions).row(text), expected, editor, now)
+    }
+  }
+
+  // No entry loses a redirect of its own, except one from the new spelling itself.
   claim if succeeds {
     every spelling: Text {
       every headword: Text {
-        if (old self).redirects(spelling, headword) and spelling != to {
-          @redirects(spelling, respelled(headword, from, to))
+        if (old self).owns_redirect(spelling, headword) and spelling != to {
+          @owns_redirect(spelling, respelled(headword, from, to))
         }
       }
     }
   }
 
-  // The entry keeps its openings, and gets those of its new spelling from now on. No other changes.
+  // Nor does it come to own any other `refer`.
+  claim if succeeds {
+    every spelling: Text {
+      if @owns_refer(spelling, to) { (old self).owns_refer(spelling, from) }
+    }
+  }
+
+  // The entry keeps its own openings, and gets those of its new spelling from now on. Any other
+  // counts for the same spelling as before, and doesn't become the entry's own.
   claim if succeeds and to != from {
     every text: Text {
       every at: Moment {
-        @entry_opened(text, at)
-          == if text == to and at >= now {
-            to
-          } else {
-            respelled((old self).entry_opened(text, at), from, to)
-          }
+        is_own = (text == to and at >= now) or (old self).owns_opening(text, at, from)
+        @owns_opening(text, at, to) == is_own
+          and @entry_opened(text, at) == if is_own { to } else { (old self).entry_opened(text, at) }
       }
     }
+  }
+
+  // What other entries own stays as it was.
+  claim every other: Text {
+    other == from or other == to or @owns_as_before(other, old self, to, now)
   }
 
   entry = @headwords.get(from) else fail Uncorrectable.no_such_headword
   if to == from { return }
   if @headwords.has(to) { fail Uncorrectable.spelling_taken }
 
+  move = Move { from, to, is_first: not entry.is_corrected }
   @headwords.remove(from)
-  @headwords.insert(to, entry)
-  correct_refers(edit @decisions, from, to, editor, now)
-  former_spelling.hand_over(edit @former_spellings, from, to)
+  @headwords.insert(to, Headword { ..entry, is_corrected: true })
+  correct_refers(edit @decisions, move, editor, now)
+  former_spelling.hand_over(edit @former_spellings, move)
   former_spelling.reclaim(edit @former_spellings, to, now)
 }
 
@@ -350,6 +379,45 @@ pub spec fn State.redirects(self, spelling: Text, headword: Text) -> Bool {
     and @has_headword(headword)
 }
 
+// The entry has been corrected since it was added.
+spec fn State.is_corrected(self, headword: Text) -> Bool {
+  @headwords.row(headword)?.is_corrected == true
+}
+
+// The spelling has a `refer` that names the entry, and that it didn't inherit with its spelling.
+spec fn State.owns_refer(self, spelling: Text, headword: Text) -> Bool {
+  @decisions.row(spelling) is some(decided)
+    and decided.decision is :refer(named)
+    and named.has(headword)
+    and not (@is_corrected(headword) and decided.inherited.has(headword))
+}
+
+spec fn State.owns_redirect(self, spelling: Text, headword: Text) -> Bool {
+  @redirects(spelling, headword) and @owns_refer(spelling, headword)
+}
+
+// An opening of that spelling at that time counts for the entry, which didn't inherit it.
+spec fn State.owns_opening(self, spelling: Text, at: Moment, headword: Text) -> Bool {
+  lead = former_spelling.lead_of(@former_spellings, spelling, at)
+  lead.headword == headword and not (@is_corrected(headword) and lead.is_inherited)
+}
+
+// The entry owns what it did, but for the openings from `now` on of a spelling that's been `taken`.
+spec fn State.owns_as_before(
+  self,
+  headword: Text,
+  before: State,
+  taken: Text,
+  now: Moment,
+) -> Bool {
+  every text: Text {
+    @owns_refer(text, headword) == before.owns_refer(text, headword) and every at: Moment {
+      (text == taken and at >= now)
+        or @owns_opening(text, at, headword) == before.owns_opening(text, at, headword)
+    }
+  }
+}
+
 spec fn State.allows(self, spelling: Text, change: Decision?) -> Bool {
   match change {
     none => true
@@ -381,7 +449,7 @@ pub spec fn State.has_event(self, visit: Text, event: Event) -> Bool {
 
 // How the entry that had this spelling at that time is spelled now.
 pub spec fn State.entry_opened(self, spelling: Text, at: Moment) -> Text {
-  former_spelling.stands_for(@former_spellings, spelling, at)
+  former_spelling.lead_of(@former_spellings, spelling, at).headword
 }
 
 // What the lists take an event for. A search stays as it was typed.
