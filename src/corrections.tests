@@ -2,8 +2,8 @@
 import tasks
 import server/scenarios { anonymous, kill, move_clock, power_loss, start }
 import ./scene {
-  add_headwords, correct, decide, delete_headword, editor, other_editor, patch_headword, published,
-  site, with_server,
+  add_headwords, correct, decide, delete_headword, editor, field, listed, other_editor,
+  patch_headword, post_visits, published, site, with_server,
 }
 
 with scenarios
@@ -178,5 +178,34 @@ test "of two entries that are corrected to one spelling at once, just one gets i
     } else {
       expect statuses == [409, 200] and published() == "koorero>korero roopuu>kupu roopuu>marae"
     }
+  })
+}
+
+test "an entry's first correction clears the decision about the spelling that it was added under" {
+  with_server(() => {
+    add_headwords(["marae"])
+    decide([each("ropu=write", "ropu=ignore", "ropu>marae")])
+    add_headwords(["ropu"])
+    correct("ropu", "ropu")
+    expect editor().get("/decisions").int_at("decisions.size") == 1
+
+    correct("ropu", "rōpū")
+    post_visits([(3, "ropu? rōpū >rōpū")])
+    expect listed() == ["ropu>rōpū 3"]
+    expect editor().get("/decisions").int_at("decisions.size") == 0 and published() == ""
+  })
+}
+
+test "a later correction clears no decision" {
+  with_server(() => {
+    add_headwords(["kaka"])
+    post_visits([(2, "kākā?")])
+    decide(["kākā=write"])
+    correct("kaka", "kākā")
+    kill()
+    start([])
+    add_headwords(["kākā"])  // It's there already, so it isn't added afresh.
+    correct("kākā", "kaka")
+    expect listed() == ["missing kākā 2"] and field("/missing-words", "0.to_write") == "true"
   })
 }
