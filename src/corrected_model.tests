@@ -46,6 +46,7 @@ data Lead { to: Text, owner: Int? }
 type Model {
   entries: Map<Text, Int> = Map(),  // each headword's number
   added: Int = 0,
+  added_under: Map<Int, Text> = Map(),  // for each entry that hasn't been corrected
 
   // Until it's first taken, a spelling's openings are the lead that has its own number.
   leads: List<Lead> = Spelling.all.map(spelling => Lead { to: spelling.text, owner: none }),
@@ -71,6 +72,7 @@ fn Model.add(edit self, spelling: Spelling, minute: Int) {
   }
 
   @take_spelling(@added, spelling, minute)
+  @added_under[@added] = spelling.text
   @added += 1
 }
 
@@ -78,6 +80,7 @@ fn Model.add(edit self, spelling: Spelling, minute: Int) {
 fn Model.correct(edit self, from: Spelling, to: Spelling, minute: Int) -> Bool {
   if @entries.has(to.text) { return from == to }
   entry = @entries.swap_remove(from.text) else return false
+  if @added_under.swap_remove(entry) is some(first) { _ = @refers.swap_remove(first) }
 
   // A refer that names both keeps just the entry's own name.
   for _, edit named in @refers {

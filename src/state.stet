@@ -149,6 +149,11 @@ pub fn State.correct_headword(edit self, from: Text, to: Text, editor: Str, now:
     }
   }
 
+  // Adding an entry finished with any decision about its spelling, so none comes back into force.
+  claim if succeeds and not (old self).is_corrected(from) {
+    not @is_to_write(from) and not @dismisses(from)
+  }
+
   // No entry loses a redirect of its own, except one from the new spelling itself.
   claim if succeeds {
     every spelling: Text {
