@@ -65,7 +65,7 @@
 - Another missing spelling joins the first such word in Unicode order that the rules match it with. It then has no say in how the remaining spellings are grouped.
 - A correction's form is checked first, so a 400 comes before a 404, and that before a 409.
 - A correction changes each of the entry's own `refer`s, in force or not. If one also names a deleted headword with the new spelling, that's dropped from it for good, so that none is named twice.
-- A correction moves no decision to another spelling. One about the new spelling is kept out of force, and one that was made about the old spelling comes into force, as when a headword is added or deleted.
+- A correction moves no decision to another spelling. One about the new spelling is kept out of force, and comes back into force if the entry is corrected again.
 - An entry's old spellings count for its latest one even if that's deleted, so adding it again brings all of its evidence back.
 - An entry inherits the past of a spelling that it's corrected to: a deleted headword's evidence, a `refer` that named that headword, and openings dated earlier that were no entry's. That counts for it only while it has the spelling, and stays behind when it's corrected again. Everything else is its own, including a `refer` that named both, or was saved since.
 - An inherited `refer` keeps its `editor` and `at`, and is still inherited after another of its headwords is corrected.

@@ -145,7 +145,11 @@ pub fn State.correct_headword(edit self, from: Text, to: Text, editor: Str, now:
 
   claim if succeeds and to != from {
     every text: Text {
-      is_corrected(@decisions.row(text), (old @decisions).row(text), expected, editor, now)
+      if text == from and expected.is_first {
+        @decisions.row(text) is none
+      } else {
+        is_corrected(@decisions.row(text), (old @decisions).row(text), expected, editor, now)
+      }
     }
   }
 
@@ -184,9 +188,17 @@ pub fn State.correct_headword(edit self, from: Text, to: Text, editor: Str, now:
     }
   }
 
-  // What other entries own stays as it was.
+  // No other entry gains or loses anything, but for a cleared decision and the new spelling's
+  // openings from now on.
   claim every other: Text {
-    other == from or other == to or @owns_as_before(other, old self, to, now)
+    other == from or other == to or every text: Text {
+      (@owns_refer(text, other) == (old self).owns_refer(text, other)
+          or (text == from and expected.is_first))
+        and every at: Moment {
+          @owns_opening(text, at, other) == (old self).owns_opening(text, at, other)
+            or (text == to and at >= now)
+        }
+    }
   }
 
   entry = @headwords.get(from) else fail Uncorrectable.no_such_headword
@@ -196,6 +208,7 @@ pub fn State.correct_headword(edit self, from: Text, to: Text, editor: Str, now:
   move = Move { from, to, is_first: not entry.is_corrected }
   @headwords.remove(from)
   @headwords.insert(to, Headword { ..entry, is_corrected: true })
+  if move.is_first { @decisions.remove(from) }
   correct_refers(edit @decisions, move, editor, now)
   former_spelling.hand_over(edit @former_spellings, move)
   former_spelling.reclaim(edit @former_spellings, to, now)
@@ -405,22 +418,6 @@ spec fn State.owns_redirect(self, spelling: Text, headword: Text) -> Bool {
 spec fn State.owns_opening(self, spelling: Text, at: Moment, headword: Text) -> Bool {
   lead = former_spelling.lead_of(@former_spellings, spelling, at)
   lead.headword == headword and not (@is_corrected(headword) and lead.is_inherited)
-}
-
-// The entry owns what it did, but for the openings from `now` on of a spelling that's been `taken`.
-spec fn State.owns_as_before(
-  self,
-  headword: Text,
-  before: State,
-  taken: Text,
-  now: Moment,
-) -> Bool {
-  every text: Text {
-    @owns_refer(text, headword) == before.owns_refer(text, headword) and every at: Moment {
-      (text == taken and at >= now)
-        or @owns_opening(text, at, headword) == before.owns_opening(text, at, headword)
-    }
-  }
 }
 
 spec fn State.allows(self, spelling: Text, change: Decision?) -> Bool {
