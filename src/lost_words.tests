@@ -1,0 +1,36 @@
+// Visits to a running server in which a missing word could be taken for something else.
+import server/scenarios
+import ./scene { add_headwords, field, listed, post_visits, with_server }
+
+with scenarios
+
+fn with_visits(headwords: List<Text>, visits: [(Int, Str)], scene: fn()) {
+  with_server(() => {
+    add_headwords(headwords)
+    post_visits(visits)
+    scene()
+  })
+}
+
+test "a word is missing if it's given up for a headword that passes a like spelling" {
+  typing = "m ma mat? mata? matau? mataur? mataura? matauran? mataurang? matauranga?"
+  with_visits(["mātauranga"], [(3, "tatau? {typing} mātauranga >mātauranga")], () => {
+    expect listed() == ["missing tatau 3", "matauranga>mātauranga 3"]
+    expect field("/missing-words", "0.opened_instead") == `[{"text":"mātauranga","attempts":3}]`
+  })
+}
+
+test "typing past a like spelling is no retry, even if the rest is only an ending" {
+  (steps, rows) = each(
+    ("hanga? m mā mān? māng? mānga? māngai?", "missing hanga 1, missing māngai 1"),
+    ("kaute? ko koute? koutetia?", "missing kaute 1, missing koutetia 1"),
+    ("kaute? k ko kou? kout? koute?", "missing koute 1"),
+  )
+  with_visits([], [(1, steps)], () => { expect listed().join(", ") == rows })
+}
+
+test "typing past a like spelling is a retry if its entry is then opened" {
+  with_visits(["koute"], [(3, "kaute? ko koute kouteka? koute >koute")], () => {
+    expect listed() == ["kaute>koute 3"]
+  })
+}
