@@ -71,7 +71,8 @@ pub spec fn Visit.is_midway(self, at: Int) -> Bool {
 
 // Retyping
 
-// The visitor arrives at a like spelling, with no long pause, entry or other word on the way.
+// The visitor arrives at a like spelling, with no long pause, entry or other word on the way. They
+// either type no further, or go on to open a like entry.
 pub spec fn Visit.is_retyping(self, from: Int, to: Int) -> Bool {
   0 <= from < to < @events.size
     and @events.size == @words.size
@@ -79,6 +80,33 @@ pub spec fn Visit.is_retyping(self, from: Int, to: Int) -> Bool {
     and (every at in from + 1..to + 1 { @is_quick(at) })
     and (every at in from + 1..to { not @ends_attempt(at) })
     and @stays_on_course(from, to, to)
+    and (not @is_typed_past(from, to) or @leads_to_like_entry(from, to))
+}
+
+// The visitor goes on to a search that extends the one at `to`, with no other word in between.
+spec fn Visit.is_typed_past(self, from: Int, to: Int) -> Bool {
+  any longer in to + 1..@events.size {
+    @is_search(longer)
+      and @starts_with(longer, to)
+      and not @only_retraces(longer, from, to)
+      and (every at in to + 1..longer + 1 { @is_quick(at) and not @ends_attempt(at) })
+      and every at in to + 1..longer { @only_retraces(at, from, to) }
+  }
+}
+
+// The event is no search, or repeats or begins the word at `from` or at `to`.
+pub spec fn Visit.only_retraces(self, at: Int, from: Int, to: Int) -> Bool {
+  not @is_search(at) or @starts_with(from, at) or @starts_with(to, at)
+}
+
+// The first entry that's opened from `to` on is like the word at `from`, and no long pause precedes
+// it.
+spec fn Visit.leads_to_like_entry(self, from: Int, to: Int) -> Bool {
+  any entry in to..@words.size {
+    @ends_attempt(entry)
+      and @speller.are_alike(@words[from], @words[entry])
+      and every at in to..entry { @is_quick(at + 1) and not @ends_attempt(at) }
+  }
 }
 
 // Each search after `from` and before `until` repeats or begins the word at `from` or at `goal`.

@@ -1,0 +1,90 @@
+// Generated words that are typed and rubbed out key by key, under any rules. What's expected comes
+// from the rules that must always hold, and calls none of the code that links or judges searches.
+import ./policy { Policy }
+import ./shorthand { day }
+import ./spelling { Speller }
+import ./state { State }
+import ./survey { Survey }
+
+// Some are endings, and some have a long vowel.
+table Syllable | text: Str {
+  ka           | "ka"
+  ta           | "ta"
+  re           | "re"
+  ko           | "ko"
+  u            | "u"
+  a            | "a"
+  nga          | "nga"
+  tia          | "tia"
+  long_ma      | "mā"
+  doubled_po   | "poo"
+  doubled_ru   | "ruu"
+}
+
+type Syllables = List<Syllable> where 1 <= it.size <= 4
+
+fn written(syllables: [Syllable]) -> Text { syllables.map(it => copy it.text).join("") }
+
+table Key | text: Str {
+  nothing | ""
+  a       | "a"
+  long_o  | "ō"
+  o       | "o"
+  m       | "m"
+}
+
+// A key that's typed in place of a letter, or before it.
+data Slip { key: Key, replaces: Bool }
+
+fn Slip.made_in(self, word: Str, at: Int) -> Text {
+  letters = word.char_list().map(c => "{c}")
+  letters[..at].join("") + @key.text + letters[at + if @replaces { 1 } else { 0 }..].join("")
+}
+
+// Returns what's in the box after each key.
+fn typing(word: Str) -> List<Text> {
+  letters = word.char_list().map(c => "{c}")
+  List.filled_by(letters.size, last => letters[..last + 1].join(""))
+}
+
+data Rules { macrons: Bool, doubled_letters: Bool }
+
+fn Rules.policy(self) -> Policy {
+  Policy { macrons: @macrons, doubled_letters: @doubled_letters }
+}
+
+fn Rules.survey(self, steps: [Text]) -> Survey {
+  var state = State()
+  state.policy = @policy()
+  _ = state.record(shorthand.visit(steps.join(" +1 ")).map(event => (copy "v1", copy event)))
+  Survey(state, day(0))
+}
+
+test "passing a like spelling on the way to a different word never loses the first" (
+  rules: Rules,
+  word: Syllables,
+  slip: Slip,
+  rest: Syllables,
+  rubs_out: Bool,
+  has_results: Bool,
+) {
+  speller = Speller(rules.policy())
+  first = speller.word(written(word))
+  for at in 0..first.text.char_count() {
+    second = speller.word(slip.made_in(first.text, at) + written(rest))
+    if speller.are_alike(first, second) or second.starts_with(first) { continue }
+
+    // The box is emptied, or rubbed out as far as the slip.
+    left = if rubs_out { typing(first.text)[max(at - 1, 0)..].reversed() } else { [first.text] }
+    typed = typing(second.text)[if rubs_out { at } else { 0 }..]
+    keys = (left + typed).map(text => speller.word(text))
+
+    // This is rule 8's exception.
+    leaves = keys.find_where(key => not first.starts_with(key)) else continue
+    if keys[..leaves].any(key => speller.are_alike(key, keys[leaves])) { continue }
+
+    mark = if has_results { "" } else { "?" }
+    survey = rules.survey(left.map(text => "{text}?") + typed.map(text => "{text}{mark}"))
+    expect survey.missing.any(miss => miss.word.text == first.text)
+  }
+}
