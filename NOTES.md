@@ -21,6 +21,7 @@
 14. A correction of a headword is saved whole or not at all, and survives a restart.
 15. Correcting an entry loses none of its own redirects, except one from the new spelling itself.
 16. Corrections never leave an entry with another's redirects or evidence once it no longer has that one's spelling.
+17. Passing through a like spelling on the way to a different word never loses the word that was given up. Rule 8's exception stays.
 
 ## Other rules
 - Queries and headwords are stored in lower case, with their spacing tidied and invisible characters removed. So entries that differ only by case are one headword.
@@ -32,8 +33,8 @@
 - No search is ever removed, not even in a flood.
 - An event with the same visit, time and contents as another is a repeat. Different events with the same time keep the order in which they arrived.
 - A retry is a quick search in the same visit that respells, extends or shortens the word. The pause is measured from the search before, so a chain may last longer.
-- Rubbing out a search and typing on is a retry if it arrives at a search, or opens an entry, that's spelled like the whole of the first. Each search in between has to repeat or begin one of the two, with no pause over `retry_seconds` and no entry opened on the way. So a second slip while retyping, as in *whskapapa*, *wh*, *whe*, *wh*, *whakapapa*, leaves the first a missing word.
-- Passing through a like spelling isn't arriving, unless the visitor then opens the like entry. Someone who rubs out *kaute* and passes *koute* on the way to *kouteka* counts toward both words.
+- Rubbing out a search and typing on is a retry only if the longest search that the visitor types on to, or an entry that they then open, is spelled like the whole of the first. Each search in between has to repeat or begin one of the two, with no pause over `retry_seconds` and no entry opened on the way. So a second slip while retyping, as in *whskapapa*, *wh*, *whe*, *wh*, *whakapapa*, leaves the first a missing word.
+- Passing through a like spelling isn't arriving, unless the visitor then opens the like entry. Someone who rubs out *kaute* and passes *koute* on the way to *kouteka*, or to *koutetia*, counts toward both words. But someone who pauses at *koute*, respells it, or rubs it out and types something else has arrived there.
 - An entry that's opened after a pause of over `retry_seconds` counts for the latest search, but doesn't complete a retyping.
 - A change in place is three searches in a row, with no pause over `retry_seconds` and no entry opened between them. The second is the first with one character rubbed out, the third has one typed in that place, and the first and third are the same or alike. They're in one attempt and the second is half typed, whichever had results. The same text still counts where it's searched for in another way.
 - Typing on from what's left of a longer word starts a new attempt, even if it fits the rule for a change in place. Someone who gives up on *whakapono* for *whakatika* passes *whakap*, *whaka*, *whakat*, and still counts toward *whakapono*. Neither *whakap* nor *whaka* is listed.

@@ -63,8 +63,8 @@ test "an entry that no search found neither interrupts retyping nor completes it
   expect linked("whskapapa? wha? >whakapapa") == "whskapapa | wha"
 }
 
-test "typing past a like spelling is a retry, unless it makes a different word" {
-  expect linked("kaute? ko koute? koutetia?") == "kaute ko koute koutetia"
+test "typing past a like spelling is no retry, unless a like entry is opened" {
+  expect linked("kaute? ko koute? koutetia?") == "kaute | ko koute koutetia"
   expect linked("kaute? ko koute? kouteka?") == "kaute | ko koute kouteka"
   expect linked("kaute? ko koute kouteka? koute >koute") == "kaute ko koute kouteka koute >koute"
 }

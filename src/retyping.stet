@@ -39,6 +39,7 @@ pub fn find_end(
 
     invariant if typed.last() is some(longest) {
       visit.stays_on_course(from, longest, index + 1)
+        and every at in longest + 1..index + 1 { visit.only_retraces(at, from, longest) }
     } else {
       every at in from + 1..index + 1 {
         if visit.is_search(at) { first.starts_with(words[at]) }
@@ -84,14 +85,15 @@ pub fn find_end(
     }
   }
 
+  // Someone who gives up on "kaute" passes "koute" on the way to "koutetia", and hasn't arrived.
   longest = typed.last() else return from
-  prove speller.are_alike(words[longest], words[longest])
-  if like_entry is some(entry) and words[entry].starts_with(words[longest]) { return entry }
+  entry = like_entry
+    else return if speller.are_alike(first, words[longest]) { longest } else { from }
+  if words[entry].starts_with(words[longest]) { return entry }
 
-  // Someone who gives up on "kaute" passes "koute" on the way to "kouteka", and hasn't arrived.
-  goal = words[like_entry else longest]
+  // They typed too far, and then opened the entry that they were after.
   arrival = typed.last_where(at => {
-    speller.are_alike(first, words[at]) and speller.are_alike(words[at], goal)
+    speller.are_alike(first, words[at]) and speller.are_alike(words[at], words[entry])
   })
 
   arrival else from

@@ -27,8 +27,10 @@ fn slow_end(events: [Event], words: [Word], from: Int, speller: Speller) -> Int 
   }
 
   longest = typed.last() else return from
-  if like_entry is some(entry) and words[entry].starts_with(words[longest]) { return entry }
-  goal = words[like_entry else longest]
+  if like_entry is none and speller.are_alike(first, words[longest]) { return longest }
+  entry = like_entry else return from
+  goal = words[entry]
+  if goal.starts_with(words[longest]) { return entry }
   typed.last_where(at => [first, goal].all(end => speller.are_alike(end, words[at]))) else from
 }
 
