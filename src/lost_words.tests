@@ -34,3 +34,24 @@ test "typing past a like spelling is a retry if its entry is then opened" {
     expect listed() == ["kaute>koute 3"]
   })
 }
+
+test "a missing word that ends in a doubled vowel is still missing once it's rubbed out" {
+  with_visits(["pounamu"], [(5, "p po poo? po p"), (2, "p pō? p")], () => {
+    expect listed() == ["missing poo 7"]
+  })
+}
+
+test "a search that's reached by rubbing out is a respelling if the visitor stops at it" {
+  (steps, row) = each(
+    ("p po poo? po", "unconfirmed poo 3"),
+    ("p po poo? po p po", "unconfirmed poo 3"),
+    ("p po poo? po >pounamu p", "poo>pounamu 3"),
+  )
+  with_visits(["pounamu"], [(3, steps)], () => { expect listed() == [row] })
+}
+
+test "a search that worked when it was repeated makes no row once it's rubbed out" {
+  with_visits(["kākā"], [(3, "kaakaa? kaakaa kaaka kaak kaa ka k")], () => {
+    expect listed().is_empty()
+  })
+}
