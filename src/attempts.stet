@@ -49,6 +49,9 @@ pub fn Attempt.last_search(self) -> read Search { @searches[@searches.size - 1] 
 // Returns the search that the visitor ended on, before any rubbing out.
 pub fn Attempt.last_typed(self) -> read Search {
   claim @is_half_typed(@last_search()) or result == @last_search()
+  claim any index in 0..@searches.size {
+    result == @searches[index] and not is_only_passed(@searches, index)
+  }
 
   var typed = 0
   for index, search in @searches {
@@ -56,6 +59,19 @@ pub fn Attempt.last_typed(self) -> read Search {
   }
 
   @searches[typed]
+}
+
+// The visitor reached the search by rubbing out, and went on to rub out more. The site may have
+// sent it several times.
+spec fn is_only_passed(searches: [Search], index: Int) -> Bool {
+  text = searches[index].word.text
+  any before in 0..index {
+    any after in index + 1..searches.size {
+      is_shortened(searches[before].word.text, text)
+        and is_shortened(text, searches[after].word.text)
+        and every at in before + 1..after { searches[at].word.text == text }
+    }
+  }
 }
 
 // The longer search may have come first, since a site that searches at each key also sees a word

@@ -88,3 +88,55 @@ test "passing a like spelling on the way to a different word never loses the fir
     expect survey.missing.any(miss => miss.word.text == first.text)
   }
 }
+
+// Writes out what each of the visit's attempts counts for.
+fn Rules.findings(self, steps: [Text]) -> List<Text> {
+  survey = @survey(steps)
+  survey.missing.map(miss => "missing {miss.word.text}")
+    + survey.unconfirmed.map(miss => "unconfirmed {miss.word.text}")
+}
+
+// How the visitor gets to the search that they finish on, from a failed one.
+type Approach = stays | repeats | jumps | retypes
+
+// The site may have results for any text, and may skip keys or send one twice.
+type Times = Int where 0 <= it <= 2
+data Rubbing { has_results: Bool, times: Times }
+
+test "rubbing any finished search right out changes no finding" (
+  rules: Rules,
+  word: Syllables,
+  slip: Slip,
+  has_results: Bool,
+  keys: [Rubbing; 4],
+) {
+  speller = Speller(rules.policy())
+  last = written(word)
+  finish = if has_results { last } else { "{last}?" }
+  pieces = typing(last).reversed()[1..].map(text => copy text)
+
+  // To be seen to rub it right out, they have to get as far as a different word.
+  first_letter = pieces.last() else return
+  if speller.word(first_letter).key == speller.word(last).key { return }
+
+  var rubbing = List<Text>()
+  for index, piece in pieces {
+    key = keys[index % keys.size]
+    times = if piece == first_letter { 1 } else { key.times }
+    rubbing.grow_by(times, if key.has_results { copy piece } else { "{piece}?" })
+  }
+
+  for at in 0..last.char_count() {
+    tried = slip.made_in(last, at)
+    for approach in Approach.all {
+      steps: List<Text> = match approach {
+        :stays => [finish]
+        :repeats => ["{last}?", finish]
+        :jumps => ["{tried}?", finish]
+        :retypes => ["{tried}?"] + pieces.reversed().map(text => "{text}?") + [finish]
+      }
+
+      expect rules.findings(steps + rubbing) == rules.findings(steps)
+    }
+  }
+}
