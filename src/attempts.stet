@@ -2,7 +2,7 @@
 import ./beginnings { Beginnings, is_shortened }
 import ./event { Event }
 import ./in_place
-import ./linking { Visit, aim_of, is_retry_of, know_what_they_follow }
+import ./linking { Visit, aim_of, is_only_passed, is_retry_of, know_what_they_follow }
 import ./lookahead { Lookahead }
 import ./retyping
 import ./spelling { Speller, Word }
@@ -53,25 +53,29 @@ pub fn Attempt.last_typed(self) -> read Search {
     result == @searches[index] and not is_only_passed(@searches, index)
   }
 
-  var typed = 0
+  // A search that's reached by rubbing out stands only until it's rubbed out further.
+  var typed = 0, before_rubbing = 0, is_rubbing = false
   for index, search in @searches {
+    invariant typed <= max(index - 1, 0) and before_rubbing <= typed
+    invariant is_rubbing == (index > 0 and linking.is_rubbed_down_to(@searches, index - 1))
+    invariant not is_only_passed(@searches, before_rubbing)
+    invariant typed == before_rubbing
+      or (is_rubbing
+        and every at in typed..index { @searches[at].word.text == @searches[typed].word.text })
+
+    previous = @searches[max(index - 1, 0)].word.text
+    if is_shortened(previous, search.word.text) {
+      typed = before_rubbing
+      is_rubbing = true
+    } else if previous != search.word.text {
+      is_rubbing = false
+    }
+
     if not search.is_midway and not search.is_half_of(@searches[typed].word) { typed = index }
+    if not is_rubbing { before_rubbing = typed }
   }
 
   @searches[typed]
-}
-
-// The visitor reached the search by rubbing out, and went on to rub out more. The site may have
-// sent it several times.
-spec fn is_only_passed(searches: [Search], index: Int) -> Bool {
-  text = searches[index].word.text
-  any before in 0..index {
-    any after in index + 1..searches.size {
-      is_shortened(searches[before].word.text, text)
-        and is_shortened(text, searches[after].word.text)
-        and every at in before + 1..after { searches[at].word.text == text }
-    }
-  }
 }
 
 // The longer search may have come first, since a site that searches at each key also sees a word

@@ -94,6 +94,12 @@ test "a typo that leaves a letter doubled is mended like any other" {
   expect listed("keeruu? keeru? ke ker? kereruu?") == ["missing kereruu 3/3"]
 }
 
+test "rubbing out a retyped word's doubled vowel neither parts nor joins its attempts" {
+  expect listed("keeruu? ke ker? kereruu? kereru? kerer? k") == ["missing kereruu 3/3"]
+  expect listed("rorohiko? r roohikoo? roohiko? rooh? r")
+    == ["missing roohikoo 3/3", "missing rorohiko 3/3"]
+}
+
 test "an ending comes off a word that ends in its first letter" {
   policy = each(Policy { endings: ["ina"] }, Policy { macrons: false })
   expect listed("tikiina? tiki >tiki", policy) == ["tikiina>tiki 3/3"]
@@ -104,6 +110,8 @@ test "a word isn't counted if the first search that leaves it is like it, or lik
   expect listed(each("marai? maram? maramataka?", "marai? mara maram? maramataka?"))
     == ["missing maramataka 3/3"]
   expect listed("rorohiko? roroh? rorot? rorotu?") == ["missing rorotu 3/3"]
+  expect listed("māka? m mā māa? māak? māaka? māakaa?", Policy { macrons: false })
+    == ["missing māakaa 3/3"]
   expect listed("marai? mara maramataka?") == ["missing marai 3/3", "missing maramataka 3/3"]
 }
 

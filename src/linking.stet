@@ -57,6 +57,16 @@ pub spec fn Visit.starts_with(self, whole: Int, start: Int) -> Bool {
   @words.get(whole) is some(word) and @words.get(start) is some(other) and word.starts_with(other)
 }
 
+// The text was reached by rubbing out the search before, or repeats a search that was.
+pub spec fn Visit.is_remnant(self, at: Int) -> Bool {
+  decreases max(at + 1, 0)
+
+  word = @words.get(at) else return false
+  before = @words.get(@search_before(at)) else return false
+  before.text.starts_with(word.text)
+    and (before.text != word.text or @is_remnant(@search_before(at)))
+}
+
 // The visitor has quickly rubbed out one character, and then types one there for a like spelling.
 pub spec fn Visit.is_midway(self, at: Int) -> Bool {
   @events.size == @words.size
@@ -149,6 +159,7 @@ spec fn Visit.is_plain_step(self, from: Int, at: Int) -> Bool {
   not @starts_with(from, at)
     and @starts_with(at, at - 1)
     and not @words[at].is_beginning_of(@words[at - 1])
+    and not @is_remnant(at)
 }
 
 // Which events an attempt has
@@ -208,6 +219,27 @@ spec fn Visit.opens(self, at: Int, search: Search, headword: Text) -> Bool {
     and opened == headword
     and @search_before(at) == search.position
     and search.has_results
+}
+
+// Which search an attempt ended on
+
+// The visitor reached the search by rubbing out, and went on to rub out more.
+pub spec fn is_only_passed(searches: [Search], index: Int) -> Bool {
+  text = searches.get(index)?.word.text else return false
+  is_rubbed_down_to(searches, index) and any after in index + 1..searches.size {
+    text.starts_with(searches[after].word.text)
+      and searches[after].word.text != text
+      and every at in index..after { searches[at].word.text == text }
+  }
+}
+
+// The site may have sent the search several times.
+pub spec fn is_rubbed_down_to(searches: [Search], index: Int) -> Bool {
+  decreases max(index, 0)
+
+  text = searches.get(index)?.word.text else return false
+  before = searches.get(index - 1)?.word.text else return false
+  before.starts_with(text) and (before != text or is_rubbed_down_to(searches, index - 1))
 }
 
 // Which searches share an attempt

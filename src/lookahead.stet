@@ -1,12 +1,16 @@
 // What's worked out once for a visit, so that looking ahead from each of its searches stays cheap.
 // A visit that goes back and forth between two words is followed to its end from every one of them.
-import ./beginnings { Span, spans }
+import ./beginnings { Span, is_shortened, spans }
 import ./event { Event }
 import ./linking { Visit }
 import ./spelling { Speller, Word }
 
 // Compares with its visit's other searches as its Word does, but without reading their letters.
-pub type Outline { key: Span, text: Span }
+pub type Outline {
+  key: Span,
+  text: Span,
+  pub readonly is_remnant: Bool,  // It was reached by rubbing out, or repeats a search that was.
+}
 
 pub fn Outline.has_key_of(self, other: Outline) -> Bool { @key.from == other.key.from }
 
@@ -46,11 +50,36 @@ pub fn Lookahead.new(
   }))
 
   texts = spans(words.map(word => word.text[..]))
+  spec visit = Visit { events, words, speller, window }
+  remnants = remnants_of(events, words, proof_only(visit))
   Lookahead {
-    outlines: List.filled_by(words.size, at => Outline { key: keys[at], text: texts[at] }),
+    outlines: List.filled_by(words.size, at => {
+      Outline { key: keys[at], text: texts[at], is_remnant: remnants[at] }
+    }),
     keys,
-    passages: passages_of(events, window, proof_only(Visit { events, words, speller, window })),
+    passages: passages_of(events, window, proof_only(visit)),
   }
+}
+
+fn remnants_of(events: [Event], words: [Word], visit: ProofOnly<Visit>) -> List<Bool> {
+  proved require visit.events == events and visit.words == words and events.size == words.size
+  claim result.size == events.size and every at, found in result { found == visit.is_remnant(at) }
+
+  var remnants = List<Bool>(), latest: Int? = none
+  for index, event in events {
+    invariant (latest else -1) == visit.search_before(index)
+
+    text = words[index].text
+    remnants.push(
+      latest is some(search)
+        and (is_shortened(words[search].text, text)
+          or (remnants[search] and words[search].text == text))
+    )
+
+    if event.is_search() { latest = index }
+  }
+
+  remnants
 }
 
 fn passages_of(events: [Event], window: Duration, visit: ProofOnly<Visit>) -> List<Passage> {
@@ -87,7 +116,7 @@ pub simd fn Lookahead.stop_after(self, from: Int) -> Int {
 }
 
 // Passes over the searches from `start` that only go back over the one at `first` or at `longest`.
-// Returns the last that repeats `longest`, since that takes its place, or else where they end.
+// Returns the last that types `longest` again, since that takes its place, or else where they end.
 pub simd fn Lookahead.next_change(self, start: Int, stop: Int, first: Int, longest: Int) -> Int {
   require 0 <= first < longest < start <= stop <= @outlines.size
   claim start <= result <= stop
@@ -99,6 +128,7 @@ pub simd fn Lookahead.next_change(self, start: Int, stop: Int, first: Int, longe
   claim every at in start..result {
     @outlines[first].starts_with(@outlines[at])
       or @outlines[at].is_beginning_of(@outlines[longest])
+      or @outlines[at].is_remnant
       or (result < stop
         and @outlines[result].has_key_of(@outlines[longest])
         and not @outlines[first].starts_with(@outlines[result]))
@@ -111,7 +141,9 @@ pub simd fn Lookahead.next_change(self, start: Int, stop: Int, first: Int, longe
 
   end = start + (retraced else stop - start)
   repeat = @outlines[start..end].find_last_where(word => {
-    word.key.from == longest_key.from and not @outlines[first].starts_with(word)
+    word.key.from == longest_key.from
+      and not word.is_remnant
+      and not @outlines[first].starts_with(word)
   })
 
   start + (repeat else return end)
@@ -122,6 +154,7 @@ pub simd fn Lookahead.next_change(self, start: Int, stop: Int, first: Int, longe
 pub spec fn Lookahead.describes(self, visit: Visit) -> Bool {
   @outlines.size == visit.events.size == visit.words.size
     and are_passages_of(@passages, visit, visit.events.size)
+    and (every at, outline in @outlines { outline.is_remnant == visit.is_remnant(at) })
     and every i in 0..@outlines.size {
       every j in 0..@outlines.size {
         if visit.is_search(i) and visit.is_search(j) {

@@ -66,7 +66,10 @@ pub fn find_end(
     if typed.last() is some(longest) {
       if word.is_beginning_of(outlines[longest]) { continue }
       if not word.starts_with(outlines[longest]) { break }
-      if word.has_key_of(outlines[longest]) { _ = typed.pop() }
+      if word.has_key_of(outlines[longest]) {
+        if word.is_remnant { continue }  // "kereru" is only passed in rubbing out "kereruu".
+        _ = typed.pop()
+      }
     }
 
     typed.push(index)

@@ -20,7 +20,13 @@ fn slow_end(events: [Event], words: [Word], from: Int, speller: Speller) -> Int 
     if typed.last() is some(longest) {
       if word.is_beginning_of(words[longest]) { continue }
       if not word.starts_with(words[longest]) { break }
-      if word.key == words[longest].key { _ = typed.pop() }
+      if word.key == words[longest].key {
+        before = events[..index].last_where(
+          event => event.is_search() and event.action.spelling() != word.text
+        )
+        if before is some(other) and other.action.spelling().starts_with(word.text) { continue }
+        _ = typed.pop()
+      }
     }
 
     typed.push(index)

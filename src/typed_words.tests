@@ -79,8 +79,10 @@ test "passing a like spelling on the way to a different word never loses the fir
     typed = typing(second.text)[if rubs_out { at } else { 0 }..]
     keys = (left + typed).map(text => speller.word(text))
 
-    // This is rule 8's exception.
-    leaves = keys.find_where(key => not first.starts_with(key)) else continue
+    // This is rule 8's exception. Another spelling of the whole word leaves it too.
+    leaves = keys.find_where(
+      key => not key.is_beginning_of(first) and not first.text.starts_with(key.text)
+    ) else continue
     if keys[..leaves].any(key => speller.are_alike(key, keys[leaves])) { continue }
 
     mark = if has_results { "" } else { "?" }
@@ -136,7 +138,10 @@ test "rubbing any finished search right out changes no finding" (
         :retypes => ["{tried}?"] + pieces.reversed().map(text => "{text}?") + [finish]
       }
 
-      expect rules.findings(steps + rubbing) == rules.findings(steps)
+      // A search that was itself reached by rubbing out is then only passed, as in "poo? po p".
+      is_passed = approach is :jumps and tried != last and tried.starts_with(last)
+      expect rules.findings(steps + rubbing)
+        == rules.findings(if is_passed { steps[..1] } else { steps })
     }
   }
 }
