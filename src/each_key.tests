@@ -100,6 +100,11 @@ test "rubbing out a retyped word's doubled vowel neither parts nor joins its att
     == ["missing roohikoo 3/3", "missing rorohiko 3/3"]
 }
 
+test "a retyping is compared with the whole word, and not with it less its doubled vowel" {
+  expect listed("poopoo? poopo? poop? poo? poom? poomoo? poomoopoo?")
+    == ["missing poomoopoo 3/3", "missing poopoo 3/3"]
+}
+
 test "an ending comes off a word that ends in its first letter" {
   policy = each(Policy { endings: ["ina"] }, Policy { macrons: false })
   expect listed("tikiina? tiki >tiki", policy) == ["tikiina>tiki 3/3"]
