@@ -294,7 +294,8 @@ fn link_words(events: [Event], words: [Word], speller: Speller, window: Duration
           == (attempts[attempts.size - 1].aim.text == words[index].text)
 
         // What's left of a word that's being rubbed out resembles too many others to be followed.
-        if attempts[attempts.size - 1].aim.text == words[index].text {
+        is_left_over = is_retry and lookahead.outlines[index].is_remnant
+        if attempts[attempts.size - 1].aim.text == words[index].text and not is_left_over {
           end = retyping.find_end(events, words, lookahead, index, speller, window)
           retyped_until = max(retyped_until, end)
         }

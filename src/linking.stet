@@ -155,7 +155,7 @@ pub spec fn Visit.is_plain_retyping(self, from: Int, to: Int) -> Bool {
 
 // Searches shorten the first until one leaves it, and each after that adds to the one before.
 spec fn Visit.is_plain_step(self, from: Int, at: Int) -> Bool {
-  if @starts_with(from, at - 1) { return not @starts_with(at, from) }
+  if @starts_with(from, at - 1) { return not @starts_with(at, from) or @is_remnant(at) }
   not @starts_with(from, at)
     and @starts_with(at, at - 1)
     and not @words[at].is_beginning_of(@words[at - 1])
@@ -284,11 +284,16 @@ pub spec fn Visit.may_follow(self, earlier: [Search], search: Search) -> Bool {
       or any to in search.position..@events.size { @completes_retyping(earlier, to) })
 }
 
+// The search was typed out, and not reached by rubbing a doubled letter off another of these.
+spec fn Visit.may_be_retyped(self, searches: [Search], index: Int) -> Bool {
+  is_typed_out(searches, index) and (index == 0 or not @is_remnant(searches[index].position))
+}
+
 // One of the searches was typed out, and the event at `to` completes a retyping of it.
 pub spec fn Visit.completes_retyping(self, searches: [Search], to: Int) -> Bool {
   opaque
   any index in 0..searches.size {
-    is_typed_out(searches, index) and @is_retyping(searches[index].position, to)
+    @may_be_retyped(searches, index) and @is_retyping(searches[index].position, to)
   }
 }
 
@@ -297,7 +302,9 @@ pub spec fn Visit.retypings_end_by(self, searches: [Search], until: Int) -> Bool
   opaque
   every index, search in searches {
     every to in 0..@events.size {
-      if is_typed_out(searches, index) and @is_plain_retyping(search.position, to) { to <= until }
+      if @may_be_retyped(searches, index) and @is_plain_retyping(search.position, to) {
+        to <= until
+      }
     }
   }
 }

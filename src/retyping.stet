@@ -60,7 +60,7 @@ pub fn find_end(
 
     // A search that repeats or extends the first takes its place.
     word = outlines[index]
-    if typed.is_empty() and word.starts_with(outlines[from]) { return from }
+    if typed.is_empty() and word.starts_with(outlines[from]) and not word.is_remnant { return from }
 
     if outlines[from].starts_with(word) { continue }
     if typed.last() is some(longest) {

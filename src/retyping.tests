@@ -14,17 +14,19 @@ fn slow_end(events: [Event], words: [Word], from: Int, speller: Speller) -> Int 
       break
     }
 
-    if typed.is_empty() and word.starts_with(first) { return from }
+    before = events[..index].last_where(event => {
+      event.is_search() and event.action.spelling() != word.text
+    })
+
+    is_rubbing = before is some(other) and other.action.spelling().starts_with(word.text)
+    if typed.is_empty() and word.starts_with(first) and not is_rubbing { return from }
     latest = index
     if first.starts_with(word) { continue }
     if typed.last() is some(longest) {
       if word.is_beginning_of(words[longest]) { continue }
       if not word.starts_with(words[longest]) { break }
       if word.key == words[longest].key {
-        before = events[..index].last_where(
-          event => event.is_search() and event.action.spelling() != word.text
-        )
-        if before is some(other) and other.action.spelling().starts_with(word.text) { continue }
+        if is_rubbing { continue }
         _ = typed.pop()
       }
     }
