@@ -55,3 +55,18 @@ test "a search that worked when it was repeated makes no row once it's rubbed ou
     expect listed().is_empty()
   })
 }
+
+test "a space isn't one of the five letters that a typo needs" {
+  visits: [(Int, Str)] = [(3, "ia_wā? ia_rā >ia_rā"), (3, "kia_ors? kia_ora >kia_ora")]
+  with_visits(["ia rā", "kia ora"], visits, () => {
+    expect listed() == ["missing ia wā 3", "kia ors>kia ora 3"]
+    expect field("/missing-words", "0.opened_instead") == `[{"text":"ia rā","attempts":3}]`
+  })
+}
+
+test "short phrases that differ by a letter, or by an ending, are different words" {
+  (first, second) = each(("ia wā", "ia rā"), ("i anga", "i ahia"))
+  with_visits([], [(1, "{first.replace(" ", "_")}? {second.replace(" ", "_")}?")], () => {
+    expect listed() == ["missing {second} 1", "missing {first} 1"]
+  })
+}
