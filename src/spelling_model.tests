@@ -22,7 +22,18 @@ table Letter | text: Str | short: Str | long: Str {
   dotted_u   | "ü"       | "u"        | "ū"
   k          | "k"       | "k"        | "k"
   t          | "t"       | "t"        | "t"
+  space      | " "       | " "        | " "
+  hyphen     | "-"       | "-"        | "-"
+  digit      | "1"       | "1"        | "1"
+  emoji      | "😀"      | "😀"       | "😀"
 }
+
+// A search may have these too, but they aren't letters.
+fn is_sign(text: Str) -> Bool { text is " " | "-" | "1" | "😀" }
+
+fn count_letters(sounds: [Text]) -> Int { sounds.count(sound => not is_sign(sound)) }
+
+fn vowels() -> List<Letter> { Letter.all.filter(letter => "aeiou".contains(letter.short)) }
 
 type Letters = List<Letter> where it.size <= 7
 
@@ -44,7 +55,9 @@ fn Rules.speller(self) -> Speller {
 // A word's sounds, as far as the rules tell them apart.
 fn Rules.sounds(self, letters: [Letter]) -> List<Text> {
   runs = if @doubled_letters {
-    letters.chunks_by(letter => letter.short).map(run => copy run)
+    letters.chunks_by(letter => letter.short).flat_map(run => {
+      if is_sign(run[0].text) { run.map(sign => List.filled(1, sign)) } else { [copy run] }
+    })
   } else {
     letters.map(letter => List.filled(1, letter))
   }
@@ -55,13 +68,14 @@ fn Rules.sounds(self, letters: [Letter]) -> List<Text> {
   })
 }
 
-// The word, and each shorter one of three or more sounds that ends in a vowel, and sounds like it
+// The word, and each shorter one of three or more letters that ends in a vowel, and sounds like it
 // when an ending is added.
 fn Rules.stems(self, letters: [Letter]) -> List<List<Text>> {
   sounds = @sounds(letters)
   var stems: List<List<Text>> = [sounds]
   for cut in 3..sounds.size {
-    for last in Letter.all.filter(letter => letter is not :k | :t) {
+    if count_letters(sounds[..cut]) < 3 { continue }
+    for last in vowels() {
       if endings.any(ending => @sounds([last] + ending) == sounds[cut - 1..]) {
         stems.push(sounds[..cut - 1] + @sounds([last]))
       }
@@ -137,7 +151,7 @@ test "under any rules, spellings compare as the README says" (
       [b_sounds, unmerged.sounds(b)].any(other => is_one_slip(one, other))
     })
 
-    is_typo = rules.typos and max(a_sounds.size, b_sounds.size) >= 5 and is_slip
+    is_typo = rules.typos and max(count_letters(a_sounds), count_letters(b_sounds)) >= 5 and is_slip
     expect speller.are_alike(first, second) == (rules.are_matched(a, b) or is_typo)
     expect speller.are_alike(second, first) == speller.are_alike(first, second)
 
@@ -166,15 +180,15 @@ test "whatever the other rules, a word matches itself with any ending" (
   start: Letters,
   rest: Letters,
 ) {
-  for first in Letter.all {
-    ending = written([first, :t, :k] + rest)
+  for first in Letter.all.filter(letter => not is_sign(letter.text)) {
+    ending = written([first, :t, :k] + rest.filter(letter => not is_sign(letter.text)))
     speller = Speller(Policy {
       macrons: rules.macrons,
       doubled_letters: rules.doubled_letters,
       endings: [ending],
     })
 
-    for vowel in Letter.all.filter(letter => letter is not :k | :t) {
+    for vowel in vowels() {
       word = written(start + [:a, :k, vowel])
       expect speller.word(word + ending).matches(speller.word(word))
     }
