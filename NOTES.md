@@ -31,6 +31,7 @@
 - An ending that's already saved may be anything, and is taken literally apart from that hyphen. It blocks no other change to the rules, but is refused if it's sent again.
 - An ending comes off only if it leaves at least three letters, and the last is a vowel. It may share that vowel, as in *tiki* + *ina*, unless the vowel is the whole ending.
 - A typo is one slip in either word as it's typed, or with its doubled letters merged. The five letters that it needs are counted with them merged.
+- Only letters count toward a typo's five and a stem's three, and not spaces, digits or punctuation. They're counted over the whole search.
 - No search is ever removed, not even in a flood.
 - An event with the same visit, time and contents as another is a repeat. Different events with the same time keep the order in which they arrived.
 - A retry is a quick search in the same visit that respells, extends or shortens the word. The pause is measured from the search before, so a chain may last longer.

@@ -110,8 +110,18 @@ fn is_vowel(c: Char) -> Bool { short_vowel(c) is 'a' | 'e' | 'i' | 'o' | 'u' }
 
 // Every Māori word ends in a vowel.
 fn is_stem(text: Str) -> Bool {
-  letters = text.char_list()
-  letters.size >= min_stem_letters and is_vowel(letters[letters.size - 1])
+  has_letters(text, min_stem_letters) and text.char_list() is [.., last] and is_vowel(last)
+}
+
+// Spaces, digits and punctuation don't count. It stops at `least`, since a search may be long.
+fn has_letters(text: Str, least: Int) -> Bool {
+  var letters = 0
+  for c in text.chars {
+    if unicode.is_letter(c) { letters += 1 }
+    if letters == least { return true }
+  }
+
+  false
 }
 
 // Returns whether the two differ only in macrons, doubled letters and endings.
@@ -135,7 +145,7 @@ pub fn Speller.are_alike(self, a: Word, b: Word) -> Bool {
 
 fn differ_by_typo(a: Word, b: Word) -> Bool {
   a.any_reading(one => b.any_reading(other => are_one_slip_apart(one, other)))
-    and max(a.key.char_count(), b.key.char_count()) >= min_letters_for_typo
+    and (has_letters(a.key, min_letters_for_typo) or has_letters(b.key, min_letters_for_typo))
 }
 
 // A doubled letter may be meant as one, or be left by a slip, as when "marama" loses its r.

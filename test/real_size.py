@@ -151,7 +151,7 @@ def check_longest_retyping():
     assert (suggested["total"], unconfirmed["total"]) == (0, 0)
 
 
-WIDE = "😀😁" * 98  # the most bytes that a search can have, with room for four more letters
+WIDE = "𠀀𠀁" * 98  # letters of the most bytes that a search can have, with room for four more
 
 
 def check_repeated_search():
@@ -192,6 +192,7 @@ def check_cost_of_judging():
     attempts = {
         "repeats": [WIDE + "ko"] * size,
         "typos": [f"{WIDE}{n:04}" for n in reflected(size)],
+        "typos with few letters": [f"{'😀😁' * 95}kapuk{n:04}" for n in reflected(size)],
         "half typed": [WIDE + "k"] * (size - 1) + [WIDE + "ko"],
         "rubbed out": [WIDE + "ko"] + [WIDE + "k"] * (size - 1),
     }
