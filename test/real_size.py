@@ -48,7 +48,7 @@ def call(method, path, body=None, token=EDITOR, status=200, escapes=False):
         reply = refusal
     text = reply.read()
     assert reply.status == status, (method, path, reply.status, text)
-    return json.loads(text)
+    return json.loads(text) if status != 204 else None
 
 
 def batches(items, size):
@@ -273,6 +273,7 @@ def ways_to_mix(first, second):
         "ever shorter": [word[:200 - place // 26] for place, word in enumerate(turns)],
         "then typed out": [first, second[:1]] * 2390 + [second[:size] for size in range(1, 201)],
         "with a letter out": [first, first[:197] + first[198:], second, second[:-1]],
+        "doubled and rubbed out": [text for word in (first, second) for text in (word[2:] + word[-1], word[2:])],
         "all different": [f"{word[:-8]}{place:04}{place:04}" for place, word in enumerate(turns)],
     }
 
@@ -316,6 +317,18 @@ def check_largest_correction():
     assert list(read_pages("redirects", SITE)) == [
         row | {"headword": new} if row["headword"] == old else row for row in before
     ]
+
+
+def check_largest_inheritance():
+    """Another entry takes the spelling that all of those decisions name, and then gives it up."""
+    before = list(read_pages("redirects", SITE))
+    deleted, other = before[0]["headword"], WIDE + "😁😁😁😁"
+    call("DELETE", "/headwords/" + urllib.parse.quote(deleted), status=204)
+    call("POST", "/headwords", {"headwords": [other]})
+    correct(other, deleted)
+    assert list(read_pages("redirects", SITE)) == before
+    correct(deleted, other)
+    assert list(read_pages("redirects", SITE)) == [row for row in before if row["headword"] != deleted]
 
 
 def check_busy_corrections():
@@ -391,6 +404,7 @@ with server("like"):
 with server("decisions"):
     check_largest_decisions()
     check_largest_correction()
+    check_largest_inheritance()
 with server("largest"):
     check_largest_requests()
 with server("retyping"):
