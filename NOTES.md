@@ -1,8 +1,7 @@
 # Notes
 
 ## Open questions
-- **May an entry be corrected to a spelling that's already another headword?** No, that gets a 409 and changes nothing. It would merge the two, which rule 1 forbids for *kaka* and *kākā*. Other pairs are refused too, since *kaka* could reach *kākā* by way of a third spelling, and a merged entry couldn't be corrected back.
-- **Whose is an old spelling once it's a headword again?** Say *kaka* is corrected to *kākā*, and then another *kaka* is added, or corrected to that. By rule 1, an opening of *kaka* counts for *kākā* only if it's dated before that second change, by the site's clock and whenever it arrives. A later one is the new *kaka*'s, even if that's since been deleted.
+- **Has someone who stops at a like spelling, and later moves on from it, only passed through it?** No, for now. Someone who gives up on *tatau* and types *matau* has made a retry if they then pause, respell it, or rub it out and type something else, even if they end at *matauranga*. That looks just like a retry followed by the next word, so *tatau* isn't counted, despite rule 17.
 
 ## What must always hold
 1. Two headwords that differ only by a macron are never merged. Neither is offered as a misspelling of the other, and evidence for one never counts for the other.
@@ -36,7 +35,7 @@
 - An event with the same visit, time and contents as another is a repeat. Different events with the same time keep the order in which they arrived.
 - A retry is a quick search in the same visit that respells, extends or shortens the word. The pause is measured from the search before, so a chain may last longer.
 - Rubbing out a search and typing on is a retry only if the longest search that the visitor types on to, or an entry that they then open, is spelled like the whole of the first. Each search in between has to repeat or begin one of the two, with no pause over `retry_seconds` and no entry opened on the way. So a second slip while retyping, as in *whskapapa*, *wh*, *whe*, *wh*, *whakapapa*, leaves the first a missing word.
-- Passing through a like spelling isn't arriving, unless the visitor then opens the like entry. Someone who rubs out *kaute* and passes *koute* on the way to *kouteka*, or to *koutetia*, counts toward both words. But someone who pauses at *koute*, respells it, or rubs it out and types something else has arrived there.
+- Passing through a like spelling isn't arriving, unless the visitor then opens the like entry. Someone who rubs out *kaute* and passes *koute* on the way to *kouteka*, or to *koutetia*, counts toward both words.
 - An entry that's opened after a pause of over `retry_seconds` counts for the latest search, but doesn't complete a retyping.
 - A change in place is three searches in a row, with no pause over `retry_seconds` and no entry opened between them. The second is the first with one character rubbed out, the third has one typed in that place, and the first and third are the same or alike. They're in one attempt and the second is half typed, whichever had results. The same text still counts where it's searched for in another way.
 - Typing on from what's left of a longer word starts a new attempt, even if it fits the rule for a change in place. Someone who gives up on *whakapono* for *whakatika* passes *whakap*, *whaka*, *whakat*, and still counts toward *whakapono*. Neither *whakap* nor *whaka* is listed.
@@ -70,6 +69,7 @@
 - A correction's form is checked first, so a 400 comes before a 404, and that before a 409.
 - A correction changes each of the entry's own `refer`s, in force or not. If one also names a deleted headword with the new spelling, that's dropped from it for good, so that none is named twice.
 - A correction moves no decision to another spelling. One about the new spelling is kept out of force, and comes back into force if the entry is corrected again.
+- Once an old spelling is a headword again, an opening of it that's dated from then on is the new entry's, whenever it arrives, and even if that entry has since been deleted.
 - An entry's old spellings count for its latest one even if that's deleted, so adding it again brings all of its evidence back.
 - An entry inherits the past of a spelling that it's corrected to: a deleted headword's evidence, a `refer` that named that headword, and openings dated earlier that were no entry's. That counts for it only while it has the spelling, and stays behind when it's corrected again. Everything else is its own, including a `refer` that named both, or was saved since.
 - An inherited `refer` keeps its `editor` and `at`, and is still inherited after another of its headwords is corrected.

@@ -1,5 +1,7 @@
 # Reviews
 
+The three bugs below have since been fixed, and so have the first review's points 1 and 2. The owner settled the other points as the program has them, and README.md gives them as limits.
+
 ## 2027-01-08, at d354e52
 
 One bug was found. Everything below was seen in the built server, with the usual rules. `word?` is a failed search, `word` is one with results, and `>word` opens an entry. Steps are a second apart, and `+N` is a pause of N seconds.
