@@ -236,6 +236,11 @@ test "a beginning of the search before still counts if the visitor stops at it" 
   expect listed("{before} {steps}") == ["missing rorohi 3/3"]
 }
 
+test "a beginning of the search before still counts if it's respelled, and that's rubbed out" {
+  rubbing = each("", "whāna whā wh w")
+  expect listed("whanaunga +61 whanau? whānau {rubbing}") == ["unconfirmed whanau 3"]
+}
+
 test "a macron that's added in place is a retry, and what's in the box in between isn't listed" {
   (steps, row) = each(
     ("tane? tne? tāne >tāne", "tane>tāne 3/3"),

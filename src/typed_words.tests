@@ -99,7 +99,7 @@ fn Rules.findings(self, steps: [Text]) -> List<Text> {
 }
 
 // How the visitor gets to the search that they finish on, from a failed one.
-type Approach = stays | repeats | jumps | retypes
+type Approach = stays | repeats | jumps | retypes | respells_piece
 
 // The site may have results for any text, and may skip keys or send one twice.
 type Times = Int where 0 <= it <= 2
@@ -131,11 +131,13 @@ test "rubbing any finished search right out changes no finding" (
   for at in 0..last.char_count() {
     tried = slip.made_in(last, at)
     for approach in Approach.all {
+      if approach is :respells_piece and tried == last { continue }  // That's no respelling.
       steps: List<Text> = match approach {
         :stays => [finish]
         :repeats => ["{last}?", finish]
         :jumps => ["{tried}?", finish]
         :retypes => ["{tried}?"] + pieces.reversed().map(text => "{text}?") + [finish]
+        :respells_piece => ["{tried}nga", "+61", "{tried}?", finish]
       }
 
       // A search that was itself reached by rubbing out is then only passed, as in "poo? po p".
