@@ -44,7 +44,7 @@
 - Opening an entry ends an attempt. It counts only if the latest search had results, however long ago that was, and only the first ten entries do.
 - A search is half typed if it's the beginning of a longer one in its attempt, whichever came first. That goes by its letters as stored, or by the rules for macrons and doubled letters. Where those rules make the two the same, as with *kaaka* and *kaakaa*, the shorter is half typed if it failed, and a respelling if it had results.
 - A search that's reached by rubbing out, and is quickly rubbed out further, was only passed, however often the site sent it. It isn't a respelling that worked, and in a retyping it stands for neither the first word nor the longest search. Rubbing out goes by the letters as stored, so *po* after *pō* is a respelling.
-- An attempt's first search is also half typed if it failed, its letters begin the visit's search before it, and the attempt rubs out more of it. So rubbing out a word after an entry or a pause lists none of its beginnings.
+- An attempt's first search is also half typed if it failed, its letters begin the visit's search before it, and the next different search rubs out more of it. So rubbing out a word after an entry or a pause lists none of its beginnings.
 - A failed spelling is evidence for each opened headword that's spelled like it. If there's none, but the search that they were opened from was spelled like it and wasn't half typed, it's evidence for the first one opened.
 - The editors' list decides what's a headword. Opening an entry that isn't on it is no evidence for a cross-reference.
 - A search that failed, and then ended its attempt by working unchanged, isn't counted. Here and in the next rule, it makes no difference if the last search is then rubbed out.

@@ -129,7 +129,8 @@ pub fn Attempt.whole_failures(self) -> List<Search> {
 fn Attempt.left_over(self) -> Str? {
   piece = @searches[0].word.text
   if not is_shortened(@follows, piece) { return none }
-  if @searches.any(other => is_shortened(piece, other.word.text)) { piece } else { none }
+  next = try @searches.first_where(other => other.word.text != piece)
+  if is_shortened(piece, next.word.text) { piece } else { none }
 }
 
 // Returns whether the visitor still had nothing, and hadn't yet given up, at that time.

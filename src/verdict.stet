@@ -114,7 +114,10 @@ spec fn is_whole(search: Search, attempt: Attempt) -> Bool {
 spec fn is_passed(word: Word, attempt: Attempt) -> Bool {
   word.text == attempt.searches[0].word.text
     and is_cut_short(word.text, attempt.follows)
-    and any other in attempt.searches { is_cut_short(other.word.text, word.text) }
+    and any next, other in attempt.searches {
+      is_cut_short(other.word.text, word.text)
+        and every at in 0..next { attempt.searches[at].word.text == word.text }
+    }
 }
 
 spec fn is_cut_short(text: Str, longer: Str) -> Bool { longer.starts_with(text) and longer != text }
