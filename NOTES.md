@@ -21,7 +21,7 @@
 15. Correcting an entry loses none of its own redirects, except one from the new spelling itself.
 16. Corrections never leave an entry with another's redirects or evidence once it no longer has that one's spelling.
 17. Passing through a like spelling on the way to a different word never loses the word that was given up. Rule 8's exception stays.
-18. Rubbing a finished search right out changes no row. One that was itself reached by rubbing out isn't finished unless the visitor pauses at it, or opens an entry from it.
+18. Rubbing a finished search right out changes no row. One that was itself reached by rubbing out isn't finished unless the visitor pauses at it, or opens an entry from it. README.md gives one limit, with `macrons` off and skipped keys.
 
 ## Other rules
 - Queries and headwords are stored in lower case, with their spacing tidied and invisible characters removed. So entries that differ only by case are one headword.

@@ -120,6 +120,14 @@ test "a word isn't counted if the first search that leaves it is like it, or lik
   expect listed("marai? mara maramataka?") == ["missing marai 3/3", "missing maramataka 3/3"]
 }
 
+// README.md gives this as a limit too.
+test "where macrons matter, skipped keys can part a retyping" {
+  policy = Policy { macrons: false }
+  expect listed("karer? kōr ko? koorer?", policy) == ["missing karer 3/3", "missing koorer 3/3"]
+  expect listed("kāutē? ka? kaautee?", policy) == ["missing kaautee 3/6"]
+  expect listed("kāutē? ka? kaautee? kaaute? k", policy) == ["missing kaautee 3/3"]
+}
+
 // What someone typed first, and the word that they were after.
 table Slip       | first: Str  | meant: Str  | is_headword: Bool {
   changed_letter | "whskapapa" | "whakapapa" | true
