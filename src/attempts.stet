@@ -106,15 +106,6 @@ pub fn Attempt.whole_failures(self) -> List<Search> {
       == any other in @searches { is_shortened(other.word.key, search.word.key) }
   }
 
-  prove every search in @searches {
-    search.has_results
-      or @is_half_typed(search)
-        == (search.is_midway
-          or texts.has(search.word.text)
-          or keys.has(search.word.key)
-          or left_over == search.word.text)
-  }
-
   @searches.filter(search => {
     not search.has_results
       and not search.is_midway

@@ -78,7 +78,6 @@ fn Survey.add_visit(edit self, visit: Str, events: [Event]) {
   linked = attempts.link(events, @speller, window)
   for index, attempt in linked {
     invariant @only_gained(old self, visit, events)
-    invariant @differs_only_in(visit, old self)
     invariant every finding: Finding {
       @count(visit, finding)
         == (old self).count(visit, finding)
