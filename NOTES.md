@@ -1,27 +1,25 @@
 # Notes
 
-## Open questions
-- **Has someone who stops at a like spelling, and later moves on from it, only passed through it?** No, for now. Someone who gives up on *tatau* and types *matau* has made a retry if they then pause, respell it, or rub it out and type something else, even if they end at *matauranga*. That looks just like a retry followed by the next word, so *tatau* isn't counted, despite rule 17.
+There are no open questions.
 
 ## What must always hold
 1. Two headwords that differ only by a macron are never merged. Neither is offered as a misspelling of the other, and evidence for one never counts for the other.
-2. A chain of retries counts as one attempt, also when the visitor rubbed out letters to make the retry.
-3. A half-typed search is never a missing word, an unconfirmed spelling or evidence for a cross-reference.
+2. A chain of retries counts as one attempt, also when the visitor rubs letters out to retype the word, or changes one in place to reach a like spelling. There are two exceptions. Typing on from what's left of a longer word starts a new attempt, even if it looks like a change in place. And with `macrons` off, skipped keys can part a retyping.
+3. A half-typed search is never a missing word, an unconfirmed spelling or evidence for a cross-reference. Nor is what's in the box during a change in place. README.md's limits give the pieces of words that aren't recognized as half typed.
 4. A cross-reference is suggested only with evidence from several separate visits.
 5. We're never told to write a word that we already have, or to point to an entry that we don't have.
-6. A search that the service accepted is never lost, and sending it again never counts it twice.
+6. A search that the service accepted is never lost or removed, and sending it again never counts it twice.
 7. Only editors can see what people searched for, read their decisions, or change the headwords, the rules and the decisions. The site is told only the redirects, and whether the events that it sends are repeats, or would overfill a visit.
-8. Someone who gives up on a missing word and types a different one still counts toward the first, unless the first search that leaves it is spelled like it, or like what was left of it. README.md gives the cases in which the first is taken for half typed. Only an editor's decision can set such an attempt aside, or count it for a word to write.
-9. Changing one letter in place, to reach a like spelling, is one attempt, and what's in the box in between reaches no list. Rule 8 parts the attempt in one case, which is given below.
+8. Someone who gives up on a missing word and types a different one still counts toward the first, even if they pass a like spelling on the way. The exceptions are:
+   - The first search that leaves the word is spelled like it, or like what was left of it.
+   - They reach a like spelling, and then pause, respell it, rub it out or open a like entry. That's a retry, whatever they type next.
+   - The first word is taken for half typed, as in README.md's limits.
+   - An editor's decision sets the attempt aside, or counts it for a word to write.
+9. Rubbing a finished search right out changes no row. One that was itself reached by rubbing out isn't finished unless the visitor pauses at it, or opens an entry from it. The exception is that with `macrons` off, rubbing out can show a key that the site had skipped, and so join a retyping that was parted.
 10. An ending means the same with or without its hyphen.
 11. The site gets only redirects that an editor chose, each from a spelling that isn't a headword to one that is. Searches never change them.
-12. Clearing a decision leaves the lists as if it had never been made.
-13. A decision is about its very spelling, and never changes how searches are linked, or which are half typed.
-14. A correction of a headword is saved whole or not at all, and survives a restart.
-15. Correcting an entry loses none of its own redirects, except one from the new spelling itself.
-16. Corrections never leave an entry with another's redirects or evidence once it no longer has that one's spelling.
-17. Passing through a like spelling on the way to a different word never loses the word that was given up. Rule 8's exception stays.
-18. Rubbing a finished search right out changes no row. One that was itself reached by rubbing out isn't finished unless the visitor pauses at it, or opens an entry from it. README.md gives one limit, with `macrons` off and skipped keys.
+12. A decision is about its very spelling, and never changes how searches are linked, or which are half typed. Clearing it leaves the lists as if it had never been made.
+13. A correction of a headword is saved whole or not at all, and survives a restart. The entry loses none of its own redirects, except one from the new spelling itself, and keeps no other entry's redirects or evidence once it no longer has that one's spelling.
 
 ## Other rules
 - Queries and headwords are stored in lower case, with their spacing tidied and invisible characters removed. So entries that differ only by case are one headword.
@@ -31,7 +29,6 @@
 - An ending comes off only if it leaves at least three letters, and the last is a vowel. It may share that vowel, as in *tiki* + *ina*, unless the vowel is the whole ending.
 - A typo is one slip in either word as it's typed, or with its doubled letters merged. The five letters that it needs are counted with them merged.
 - Only letters count toward a typo's five and a stem's three, and not spaces, digits or punctuation. They're counted over the whole search.
-- No search is ever removed, not even in a flood.
 - An event with the same visit, time and contents as another is a repeat. Different events with the same time keep the order in which they arrived.
 - A retry is a quick search in the same visit that respells, extends or shortens the word. The pause is measured from the search before, so a chain may last longer.
 - Rubbing out a search and typing on is a retry only if the longest search that the visitor types on to, or an entry that they then open, is spelled like the whole of the first. Each search in between has to repeat or begin one of the two, with no pause over `retry_seconds` and no entry opened on the way. So a second slip while retyping, as in *whskapapa*, *wh*, *whe*, *wh*, *whakapapa*, leaves the first a missing word.
