@@ -2,25 +2,17 @@
 import server/scenarios { kill, move_clock, start }
 import ./scene {
   add_headwords, bodies, correct, decide, delete_headword, editor, field, listed, patch_headword,
-  post_visits, published, with_server,
+  post_visits, published, stored_headwords, with_server, with_visits,
 }
 
 with scenarios
 
-fn with_visits(visits: [(Int, Str)], scene: fn()) {
-  with_server(() => {
-    add_headwords(["korero", "marae", "ropu"])
-    post_visits(visits)
-    scene()
-  })
-}
-
-fn headwords() -> Text { editor().get("/headwords").json_at("headwords") }
+const entries: List<Text> = ["korero", "marae", "ropu"]
 
 const groups: [(Int, Str)] = [(3, "roopuu? ropu >ropu"), (1, "roopuu?")]
 
 fn expect_groups_corrected() {
-  expect headwords() == `["korero","marae","rōpū"]`
+  expect stored_headwords() == `["korero","marae","rōpū"]`
   expect listed() == ["roopuu>rōpū 3"] and field("/cross-references", "0.gave_up") == "1"
   for index in 0..3 {
     expect field("/cross-references", "0.evidence.{index}.found_by") == `"ropu"`
@@ -30,7 +22,7 @@ fn expect_groups_corrected() {
 }
 
 test "a corrected entry keeps its evidence, as it was typed" {
-  with_visits(groups, () => {
+  with_visits(entries, groups, () => {
     expect patch_headword(editor(), "ropu", " RŌPŪ ").body == `{"headword":"rōpū"}`
     expect_groups_corrected()
     kill()
@@ -40,7 +32,7 @@ test "a corrected entry keeps its evidence, as it was typed" {
 }
 
 test "later visits count for the entry under either spelling, and repeats are still known" {
-  with_visits([(2, "roopuu? ropu >ropu")], () => {
+  with_visits(entries, [(2, "roopuu? ropu >ropu")], () => {
     expect listed() == ["unconfirmed roopuu 2"]
     correct("ropu", "rōpū")
     expect field("/unconfirmed-spellings", "0.led_to") == `[{"headword":"rōpū","visits":2}]`
@@ -51,7 +43,7 @@ test "later visits count for the entry under either spelling, and repeats are st
 }
 
 test "the new spelling leaves the lists, and is what was opened instead" {
-  with_visits([(3, "rōpū? ropu >ropu"), (2, "karapu? ropu >ropu")], () => {
+  with_visits(entries, [(3, "rōpū? ropu >ropu"), (2, "karapu? ropu >ropu")], () => {
     expect listed() == ["missing karapu 2", "rōpū>ropu 3"]
     correct("ropu", "rōpū")
     expect listed() == ["missing karapu 2"]
@@ -60,20 +52,20 @@ test "the new spelling leaves the lists, and is what was opened instead" {
 }
 
 test "an entry can be corrected again, and back to what it was" {
-  with_visits(groups, () => {
-    at_start = (headwords(), bodies())
+  with_visits(entries, groups, () => {
+    at_start = (stored_headwords(), bodies())
     correct("ropu", "rōpu")
     correct("rōpu", "rōpū")
     expect_groups_corrected()
     correct("rōpū", "ropu")
-    expect (headwords(), bodies()) == at_start
+    expect (stored_headwords(), bodies()) == at_start
     correct("ropu", "rōpū")
     expect_groups_corrected()
   })
 }
 
 test "a corrected entry's evidence goes when it's deleted, and comes back with it" {
-  with_visits(groups, () => {
+  with_visits(entries, groups, () => {
     correct("ropu", "rōpū")
     delete_headword("rōpū")
     expect listed() == ["missing roopuu 1", "unconfirmed roopuu 4"]
@@ -83,7 +75,7 @@ test "a corrected entry's evidence goes when it's deleted, and comes back with i
 }
 
 test "an old spelling that's a headword again gets only the openings since then" {
-  with_visits([(3, "roopuu? ropu >ropu")], () => {
+  with_visits(entries, [(3, "roopuu? ropu >ropu")], () => {
     correct("ropu", "rōpū")
     move_clock(90m)
     if each(true, false) { add_headwords(["ropu"]) } else { correct("marae", "ropu") }
@@ -103,7 +95,7 @@ test "an old spelling that's a headword again gets only the openings since then"
 }
 
 test "two entries that swap spellings keep their own evidence" {
-  with_visits([(3, "kaakaa? kaka >kaka"), (4, "kaakaa? kākā >kākā")], () => {
+  with_visits(entries, [(3, "kaakaa? kaka >kaka"), (4, "kaakaa? kākā >kākā")], () => {
     add_headwords(["kaka", "kākā"])
     for (from, to) in [("kaka", "kakā"), ("kākā", "kaka"), ("kakā", "kākā")] { correct(from, to) }
     expect listed() == ["kaakaa>kaka 4", "kaakaa>kākā 3"]

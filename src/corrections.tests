@@ -3,7 +3,7 @@ import tasks
 import server/scenarios { anonymous, kill, move_clock, power_loss, start }
 import ./scene {
   add_headwords, correct, decide, delete_headword, editor, field, listed, other_editor,
-  patch_headword, post_visits, published, site, with_server,
+  patch_headword, post_visits, published, site, stored_headwords, with_server,
 }
 
 with scenarios
@@ -17,18 +17,18 @@ fn with_decisions(scene: fn()) {
   })
 }
 
-fn headwords() -> Text { editor().get("/headwords").json_at("headwords") }
-
 fn decided(path: Str) -> Text { editor().get("/decisions").json_at("decisions.{path}") }
 
-fn stored() -> (Text, Text, Text) { (headwords(), editor().get("/decisions").body, published()) }
+fn stored() -> (Text, Text, Text) {
+  (stored_headwords(), editor().get("/decisions").body, published())
+}
 
 test "a corrected entry keeps its redirects, and its place in each refer" {
   with_decisions(() => {
     untouched = decided("0")
     reply = patch_headword(other_editor(), "Ropu", " RO\u{304}PŪ ")
     expect reply.status() == 200 and reply.body == `{"headword":"rōpū"}`
-    expect headwords() == `["korero","marae","rōpū"]`
+    expect stored_headwords() == `["korero","marae","rōpū"]`
     expect decided("0") == untouched
     expect decided("1.headwords") == `["rōpū","marae"]` and decided("1.in_force") == "true"
     expect decided("1.editor") == `"tama"` and decided("1.at").starts_with(`"2027-03-01T10:00`)
@@ -158,7 +158,7 @@ test "whatever fails, a correction is saved whole or not at all, and stays if it
     reply = simulate(() => patch_headword(editor(), "ropu", "rōpū"))
     power_loss()
     start([])
-    if headwords() == `["korero","marae","rōpū"]` {
+    if stored_headwords() == `["korero","marae","rōpū"]` {
       expect published() == "koorero>korero roopuu>marae roopuu>rōpū"
     } else {
       expect stored() == before and reply.end is not :status(200)

@@ -2,22 +2,17 @@
 import server/scenarios { kill, start }
 import ./scene {
   add_headwords, bodies, decide, delete_headword, field, listed, post_visits, site, with_server,
+  with_visits,
 }
 
 with scenarios
 
-fn with_visits(visits: [(Int, Str)], scene: fn()) {
-  with_server(() => {
-    add_headwords(["kaka", "kākā", "keke", "marae", "rōpū"])
-    post_visits(visits)
-    scene()
-  })
-}
+const entries: List<Text> = ["kaka", "kākā", "keke", "marae", "rōpū"]
 
 const parrots: [(Int, Str)] = [(3, "kaakaa? kākā >kākā"), (1, "kaakaa?")]
 
 test "a referred spelling is off the lists until it's cleared" {
-  with_visits(parrots, () => {
+  with_visits(entries, parrots, () => {
     undecided = bodies()
     decide([" KAAKAA >kākā"])
     expect listed().is_empty()
@@ -32,7 +27,7 @@ test "a referred spelling is off the lists until it's cleared" {
 }
 
 test "a refer has no effect while its headwords are all deleted" {
-  with_visits(parrots, () => {
+  with_visits(entries, parrots, () => {
     decide(["kaakaa>kākā,kaka"])
     delete_headword("kaka")
     expect listed().is_empty()
@@ -49,17 +44,21 @@ test "a refer has no effect while its headwords are all deleted" {
 }
 
 test "an ignored spelling passes nothing on, and others in its attempts keep their evidence" {
-  with_visits([(3, "ropu? rōpu? rōpū >rōpū"), (3, "waea? wāea?"), (2, "kekē? kēkē?")], () => {
-    expect listed() == ["missing wāea 3", "ropu>rōpū 3", "rōpu>rōpū 3", "unconfirmed kēkē 2"]
-    decide(["ropu=ignore", "wāea=ignore", "kēkē=ignore"])
-    expect listed() == ["rōpu>rōpū 3"]
-  })
+  with_visits(
+    entries,
+    [(3, "ropu? rōpu? rōpū >rōpū"), (3, "waea? wāea?"), (2, "kekē? kēkē?")],
+    () => {
+      expect listed() == ["missing wāea 3", "ropu>rōpū 3", "rōpu>rōpū 3", "unconfirmed kēkē 2"]
+      decide(["ropu=ignore", "wāea=ignore", "kēkē=ignore"])
+      expect listed() == ["rōpu>rōpū 3"]
+    },
+  )
 }
 
 const broadcasts: [(Int, Str)] = [(4, "paho?"), (2, "pāho?"), (1, "paaho?")]
 
 test "a dismissed spelling is out of a missing row's name, spellings and counts" {
-  with_visits(broadcasts, () => {
+  with_visits(entries, broadcasts, () => {
     decide([each("paho=ignore", "paho>keke")])
     expect listed() == ["missing pāho 3"] and field("/missing-words", "0.attempts") == "3"
     expect field("/missing-words", "0.spellings")
@@ -70,7 +69,7 @@ test "a dismissed spelling is out of a missing row's name, spellings and counts"
 fn opened_instead() -> Text { field("/missing-words", "0.opened_instead") }
 
 test "a word to write comes back from the cross-references, with all of its visits" {
-  with_visits([(50, "marau?"), (3, "marau? marae >marae")], () => {
+  with_visits(entries, [(50, "marau?"), (3, "marau? marae >marae")], () => {
     expect listed() == ["marau>marae 3"]
     decide(["marau=write"])
     expect listed() == ["missing marau 53"] and field("/missing-words", "0.attempts") == "53"
@@ -86,19 +85,23 @@ test "a word to write comes back from the cross-references, with all of its visi
 }
 
 test "an attempt at a word to write counts for nothing else" {
-  with_visits([(3, "keekee? kēkē? keke >keke"), (2, "kēkē? keekee?"), (1, "keekee?")], () => {
-    expect listed() == ["keekee>keke 3", "kēkē>keke 3"]
-    decide(["kēkē=write"])
-    expect listed() == ["missing kēkē 5", "unconfirmed keekee 1"]
-    expect field("/missing-words", "0.attempts") == "5"
-    expect field("/missing-words", "0.spellings") == `[{"text":"kēkē","attempts":5}]`
-    expect opened_instead() == `[{"text":"keke","attempts":3}]`
-    expect field("/unconfirmed-spellings", "0.gave_up") == "1"
-  })
+  with_visits(
+    entries,
+    [(3, "keekee? kēkē? keke >keke"), (2, "kēkē? keekee?"), (1, "keekee?")],
+    () => {
+      expect listed() == ["keekee>keke 3", "kēkē>keke 3"]
+      decide(["kēkē=write"])
+      expect listed() == ["missing kēkē 5", "unconfirmed keekee 1"]
+      expect field("/missing-words", "0.attempts") == "5"
+      expect field("/missing-words", "0.spellings") == `[{"text":"kēkē","attempts":5}]`
+      expect opened_instead() == `[{"text":"keke","attempts":3}]`
+      expect field("/unconfirmed-spellings", "0.gave_up") == "1"
+    },
+  )
 }
 
 test "a word to write shows the first entry that was opened, or the one that visitors turned to" {
-  with_visits([(2, "marau? marae >keke >marae"), (1, "marau? rōpū >rōpū")], () => {
+  with_visits(entries, [(2, "marau? marae >keke >marae"), (1, "marau? rōpū >rōpū")], () => {
     decide(["marau=write"])
     expect opened_instead() == `[{"text":"keke","attempts":2},{"text":"rōpū","attempts":1}]`
   })
@@ -107,7 +110,7 @@ test "a word to write shows the first entry that was opened, or the one that vis
 fn to_write() -> Text { field("/missing-words", "0.to_write") }
 
 test "a word to write names its row, and never shares it with another" {
-  with_visits(broadcasts, () => {
+  with_visits(entries, broadcasts, () => {
     expect listed() == ["missing paho 7"] and to_write() == "false"
     decide(["pāho=write"])
     expect listed() == ["missing pāho 7"] and to_write() == "true"
@@ -122,10 +125,14 @@ test "a word to write names its row, and never shares it with another" {
 }
 
 test "decisions don't change which searches are half typed" {
-  with_visits([(3, "ropu? rōpu? rōpū >rōpū"), (3, "roroh? rorohiko?"), (3, "waea? wāea?")], () => {
-    decide(["ropu=ignore", "wāea=ignore", "roroh=write"])
-    expect listed() == ["missing rorohiko 3", "rōpu>rōpū 3"] and to_write() == "false"
-    decide(["rorohiko=ignore"])
-    expect listed() == ["rōpu>rōpū 3"]
-  })
+  with_visits(
+    entries,
+    [(3, "ropu? rōpu? rōpū >rōpū"), (3, "roroh? rorohiko?"), (3, "waea? wāea?")],
+    () => {
+      decide(["ropu=ignore", "wāea=ignore", "roroh=write"])
+      expect listed() == ["missing rorohiko 3", "rōpu>rōpū 3"] and to_write() == "false"
+      decide(["rorohiko=ignore"])
+      expect listed() == ["rōpu>rōpū 3"]
+    },
+  )
 }

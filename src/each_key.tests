@@ -10,17 +10,7 @@ import ./unconfirmed
 
 // Three visits take these steps, a second apart unless a pause is given.
 fn thrice(steps: Str, policy: Policy = Policy {}) -> Survey {
-  var timed = "", pause = "+1"
-  for step in steps.words() {
-    if step.starts_with("+") {
-      pause = step
-    } else {
-      timed.add("{pause} {step} ")
-      pause = "+1"
-    }
-  }
-
-  var state = state_with([timed, timed, timed])
+  var state = state_with([steps, steps, steps], pace: 1s)
   state.policy = policy
   Survey(state, day(0))
 }

@@ -1,9 +1,7 @@
 import server/scenarios { kill, start }
-import ./scene { add_headwords, editor, with_server }
+import ./scene { add_headwords, editor, stored_headwords, with_server }
 
 with scenarios
-
-fn listed() -> Text { editor().get("/headwords").json_at("headwords") }
 
 test "headwords that differ by a macron are stored and removed separately" {
   with_server(() => {
@@ -12,15 +10,15 @@ test "headwords that differ by a macron are stored and removed separately" {
     expect editor().delete("/headwords/{"kēke".percent_encode()}").status() == 404
     kill()
     start([])
-    expect listed() == `["keke","kēkē"]`
+    expect stored_headwords() == `["keke","kēkē"]`
   })
 }
 
 test "a headword that's just dots is removed by putting a space before it" {
   with_server(() => {
     add_headwords([".", ".."])
-    expect editor().delete("/headwords/%20.").status() == 204 and listed() == `[".."]`
-    expect editor().delete("/headwords/%20..").status() == 204 and listed() == "[]"
+    expect editor().delete("/headwords/%20.").status() == 204 and stored_headwords() == `[".."]`
+    expect editor().delete("/headwords/%20..").status() == 204 and stored_headwords() == "[]"
   })
 }
 
@@ -36,7 +34,7 @@ test "a batch with a blank headword adds nothing" {
   with_server(() => {
     reply = editor().post("/headwords", `{"headwords":["kea"," "]}`)
     expect reply.status() == 400 and reply.text_at("field") == "headwords[1]"
-    expect listed() == "[]"
+    expect stored_headwords() == "[]"
   })
 }
 

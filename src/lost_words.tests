@@ -1,16 +1,8 @@
 // Visits to a running server in which a missing word could be taken for something else.
 import server/scenarios
-import ./scene { add_headwords, field, listed, post_visits, with_server }
+import ./scene { add_headwords, field, listed, post_visits, with_server, with_visits }
 
 with scenarios
-
-fn with_visits(headwords: List<Text>, visits: [(Int, Str)], scene: fn()) {
-  with_server(() => {
-    add_headwords(headwords)
-    post_visits(visits)
-    scene()
-  })
-}
 
 test "a word is missing if it's given up for a headword that passes a like spelling" {
   typing = "m ma mat? mata? matau? mataur? mataura? matauran? mataurang? matauranga?"

@@ -28,6 +28,8 @@ pub fn add_headwords(headwords: List<Text>) {
   expect editor().post("/headwords", body).status() == 200
 }
 
+pub fn stored_headwords() -> Text { editor().get("/headwords").json_at("headwords") }
+
 // In "ropu>rōpū,roro", a spelling is referred to two headwords. Others are like "marau=write".
 pub fn post_decisions(written: [Str]) -> Reply {
   decisions = written.map(text => {
@@ -99,15 +101,15 @@ pub fn post_events(events: [Text]) -> Reply {
   site().post("/events", `{"events":[` + events.join(",") + "]}")
 }
 
-// Posts these visits, each made so many times, and with its steps a second apart. A scene starts
-// just after 9.
+// Posts these visits, each made so many times. Their steps are a second apart unless a pause is
+// given. A scene starts just after 9.
 pub fn post_visits(visits: [(Int, Str)], name: Str = "v", hour: Int = 8) {
   var events = List<Text>()
   for kind, (times, steps) in visits {
     for time in 0..times {
       visit = "{name}{kind}-{time}"
-      for step, event in shorthand.visit(steps) {
-        second = (hour - 8) * 3600 + step
+      for event in shorthand.visit(steps, pace: 1s) {
+        second = (hour - 8) * 3600 + event.at.seconds()
         events.push(match event.action {
           :searched(query, results) => searched(visit, second, query, results)
           :opened(headword) => opened(visit, second, headword)
@@ -117,6 +119,14 @@ pub fn post_visits(visits: [(Int, Str)], name: Str = "v", hour: Int = 8) {
   }
 
   expect post_events(events).status() == 200
+}
+
+pub fn with_visits(headwords: List<Text>, visits: [(Int, Str)], scene: fn()) {
+  with_server(() => {
+    add_headwords(headwords)
+    post_visits(visits)
+    scene()
+  })
 }
 
 const lists: List<Text> = ["/missing-words", "/cross-references", "/unconfirmed-spellings"]

@@ -1,28 +1,33 @@
 // A short way to write a visit in a test.
 import time { Date }
 import ./decision { Decision }
-import ./event { Event }
+import ./event { Action, Event }
 import ./period { Period }
 import ./state { State }
 import ./survey { Survey }
 
 // In "kaka? kākā >kākā +90 kea?", a search fails, one has results, an entry is opened, 90 seconds
-// pass and another search fails. A space in a search is written as "_".
-pub fn visit(steps: Str) -> List<Event> {
-  var events = List<Event>(), at = Moment.epoch()
+// pass and another search fails. A space in a search is written as "_". Steps that have no pause
+// between them are `pace` apart.
+pub fn visit(steps: Str, pace: Duration = 0s) -> List<Event> {
+  var events = List<Event>(), at = Moment.epoch(), gap = 0s
   for step in steps.words().map(word => word.replace("_", " ")) {
     if step.strip_prefix("+") is some(seconds) {
       at += Duration.from_seconds(seconds.to_int() else panic("a pause is a number of seconds"))
-    } else if step.strip_prefix(">") is some(headword) {
-      events.push(Event { at, action: :opened(headword) })
-    } else if step.strip_suffix("?") is some(query) {
-      events.push(Event { at, action: :searched(query, 0) })
+      gap = 0s
     } else {
-      events.push(Event { at, action: :searched(step, 1) })
+      at += gap
+      events.push(Event { at, action: action_of(step) })
+      gap = pace
     }
   }
 
   events
+}
+
+fn action_of(step: Str) -> Action {
+  if step.strip_prefix(">") is some(headword) { return :opened(headword) }
+  if step.strip_suffix("?") is some(query) { :searched(query, 0) } else { :searched(step, 1) }
 }
 
 pub const headwords: List<Text> = [
@@ -31,11 +36,11 @@ pub const headwords: List<Text> = [
 ]
 
 // Returns a State that has those headwords and these visits, which each begin on day 0.
-pub fn state_with(visits: [Str]) -> State {
+pub fn state_with(visits: [Str], pace: Duration = 0s) -> State {
   var state = State()
   _ = state.add_headwords(headwords, Moment.epoch())
   for number, steps in visits {
-    _ = state.record(visit(steps).map(event => ("v{number}", copy event)))
+    _ = state.record(visit(steps, pace).map(event => ("v{number}", copy event)))
   }
 
   state
