@@ -2,7 +2,7 @@
 import ./cross_references
 import ./missing_words
 import ./policy { Policy }
-import ./shorthand { day, headwords, state_with }
+import ./shorthand { day, failing_keys, headwords, state_with }
 import ./spelling { Speller }
 import ./survey { Survey }
 import ./typed { normalize }
@@ -16,7 +16,7 @@ fn thrice(steps: Str, policy: Policy = Policy {}) -> Survey {
 }
 
 // Writes out every row of the three lists.
-fn listed(steps: Str, policy: Policy = Policy {}) -> List<Text> {
+fn rows_of(steps: Str, policy: Policy = Policy {}) -> List<Text> {
   survey = thrice(steps, policy)
   suggested = cross_references.ranked(survey)
   suggested.map(row => "{row.spelling}>{row.headword} {row.visits}/{row.attempts}")
@@ -27,19 +27,19 @@ fn listed(steps: Str, policy: Policy = Policy {}) -> List<Text> {
 test "a spelling that lacks only its last doubled letter isn't suggested" {
   steps =
     each("k ka kaa? kaak? kaaka? kaakaa? kākā >kākā", "kaakaa? kaaka? kaak? k kā kāk kākā >kākā")
-  expect listed(steps) == ["kaakaa>kākā 3/3"]
+  expect rows_of(steps) == ["kaakaa>kākā 3/3"]
   expect cross_references.ranked(thrice(steps))[0].other_matches == ["kaka"]
 }
 
 test "a word that's typed and rubbed out is listed whole" {
   steps = "ker? kere? kerer? kereru? kereruu? kereru? kerer? kere?"
-  expect listed(steps) == ["missing kereruu 3/3"]
+  expect rows_of(steps) == ["missing kereruu 3/3"]
   expect missing_words.ranked(thrice(steps))[0].spellings.size == 1
-  expect listed("keekee? keeke? keek?") == ["unconfirmed keekee 3"]
+  expect rows_of("keekee? keeke? keek?") == ["unconfirmed keekee 3"]
 }
 
 test "a beginning without its macrons is half typed too" {
-  expect listed("pah? pāho? pah?") == ["missing pāho 3/3"]
+  expect rows_of("pah? pāho? pah?") == ["missing pāho 3/3"]
 }
 
 test "a typo that's rubbed out and retyped is evidence, and isn't missing" {
@@ -47,7 +47,7 @@ test "a typo that's rubbed out and retyped is evidence, and isn't missing" {
     ("whskapapa? whskap? whs? wh wha whak whakap whakapapa >whakapapa", "whakapapa", 8),
     ("whskapapa? wh wha whakap >whakapapa", "whakap", 4),
   )
-  expect listed(steps) == ["whskapapa>whakapapa 3/3"]
+  expect rows_of(steps) == ["whskapapa>whakapapa 3/3"]
   row = cross_references.ranked(thrice(steps))[0]
   expect row.gave_up == 0 and row.evidence.size == 3
   expect row.evidence.all(retry => retry.found_by == found_by and retry.searches == searches)
@@ -57,65 +57,66 @@ test "a missing word that's retyped counts once, if the rules make that a quick 
   rubbed_out = "rirohiko? riroh? ri? r"
   retyped = "ro roro roroh? rorohiko?"
   both: List<Text> = ["missing rirohiko 3/3", "missing rorohiko 3/3"]
-  expect listed("{rubbed_out} {retyped}") == ["missing rorohiko 3/3"]
-  expect listed("{rubbed_out} {retyped}", Policy { typos: false }) == both
-  expect listed("{rubbed_out} +60 {retyped}") == ["missing rorohiko 3/3"]
-  expect listed("{rubbed_out} +61 {retyped}") == both
+  expect rows_of("{rubbed_out} {retyped}") == ["missing rorohiko 3/3"]
+  expect rows_of("{rubbed_out} {retyped}", Policy { typos: false }) == both
+  expect rows_of("{rubbed_out} +60 {retyped}") == ["missing rorohiko 3/3"]
+  expect rows_of("{rubbed_out} +61 {retyped}") == both
 }
 
 test "a word that's rubbed out for a different one is still missing" {
-  expect listed("rorohiko? roro r ru? run? runga?") == ["missing rorohiko 3/3", "missing runga 3/3"]
+  expect rows_of("rorohiko? roro r ru? run? runga?")
+    == ["missing rorohiko 3/3", "missing runga 3/3"]
 }
 
 test "rubbing out a search after a pause or an entry lists none of its beginnings" {
-  expect listed("whakapapa >whakapapa whakapap? whakapa? wh? t? tiki >tiki").is_empty()
-  expect listed("rorohiko? +61 rorohik? rorohi? roro r") == ["missing rorohiko 3/3"]
-  expect listed("kaakaa? +61 kaaka? kaak? k kā kākā >kākā") == ["unconfirmed kaakaa 3"]
+  expect rows_of("whakapapa >whakapapa whakapap? whakapa? wh? t? tiki >tiki").is_empty()
+  expect rows_of("rorohiko? +61 rorohik? rorohi? roro r") == ["missing rorohiko 3/3"]
+  expect rows_of("kaakaa? +61 kaaka? kaak? k kā kākā >kākā") == ["unconfirmed kaakaa 3"]
 }
 
 test "a retry that worked still counts once it's rubbed out" {
-  expect listed("marai? marae mara m t tiki >tiki") == ["unconfirmed marai 3"]
-  expect listed("family? family famil f").is_empty()
+  expect rows_of("marai? marae mara m t tiki >tiki") == ["unconfirmed marai 3"]
+  expect rows_of("family? family famil f").is_empty()
 }
 
 test "a typo that leaves a letter doubled is mended like any other" {
-  expect listed("whaapapa? whakapapa >whakapapa") == ["whaapapa>whakapapa 3/3"]
-  expect listed("roohiko? rooh? ro ror rorohiko?") == ["missing rorohiko 3/3"]
-  expect listed("keeruu? keeru? ke ker? kereruu?") == ["missing kereruu 3/3"]
+  expect rows_of("whaapapa? whakapapa >whakapapa") == ["whaapapa>whakapapa 3/3"]
+  expect rows_of("roohiko? rooh? ro ror rorohiko?") == ["missing rorohiko 3/3"]
+  expect rows_of("keeruu? keeru? ke ker? kereruu?") == ["missing kereruu 3/3"]
 }
 
 test "rubbing out a retyped word's doubled vowel neither parts nor joins its attempts" {
-  expect listed("keeruu? ke ker? kereruu? kereru? kerer? k") == ["missing kereruu 3/3"]
-  expect listed("rorohiko? r roohikoo? roohiko? rooh? r")
+  expect rows_of("keeruu? ke ker? kereruu? kereru? kerer? k") == ["missing kereruu 3/3"]
+  expect rows_of("rorohiko? r roohikoo? roohiko? rooh? r")
     == ["missing roohikoo 3/3", "missing rorohiko 3/3"]
 }
 
 test "a retyping is compared with the whole word, and not with it less its doubled vowel" {
-  expect listed("poopoo? poopo? poop? poo? poom? poomoo? poomoopoo?")
+  expect rows_of("poopoo? poopo? poop? poo? poom? poomoo? poomoopoo?")
     == ["missing poomoopoo 3/3", "missing poopoo 3/3"]
 }
 
 test "an ending comes off a word that ends in its first letter" {
   policy = each(Policy { endings: ["ina"] }, Policy { macrons: false })
-  expect listed("tikiina? tiki >tiki", policy) == ["tikiina>tiki 3/3"]
+  expect rows_of("tikiina? tiki >tiki", policy) == ["tikiina>tiki 3/3"]
 }
 
 // README.md gives this as a limit.
 test "a word isn't counted if the first search that leaves it is like it, or like what's left" {
-  expect listed(each("marai? maram? maramataka?", "marai? mara maram? maramataka?"))
+  expect rows_of(each("marai? maram? maramataka?", "marai? mara maram? maramataka?"))
     == ["missing maramataka 3/3"]
-  expect listed("rorohiko? roroh? rorot? rorotu?") == ["missing rorotu 3/3"]
-  expect listed("māka? m mā māa? māak? māaka? māakaa?", Policy { macrons: false })
+  expect rows_of("rorohiko? roroh? rorot? rorotu?") == ["missing rorotu 3/3"]
+  expect rows_of("māka? m mā māa? māak? māaka? māakaa?", Policy { macrons: false })
     == ["missing māakaa 3/3"]
-  expect listed("marai? mara maramataka?") == ["missing marai 3/3", "missing maramataka 3/3"]
+  expect rows_of("marai? mara maramataka?") == ["missing marai 3/3", "missing maramataka 3/3"]
 }
 
 // README.md gives this as a limit too.
 test "where macrons matter, skipped keys can part a retyping" {
   policy = Policy { macrons: false }
-  expect listed("karer? kōr ko? koorer?", policy) == ["missing karer 3/3", "missing koorer 3/3"]
-  expect listed("kāutē? ka? kaautee?", policy) == ["missing kaautee 3/6"]
-  expect listed("kāutē? ka? kaautee? kaaute? k", policy) == ["missing kaautee 3/3"]
+  expect rows_of("karer? kōr ko? koorer?", policy) == ["missing karer 3/3", "missing koorer 3/3"]
+  expect rows_of("kāutē? ka? kaautee?", policy) == ["missing kaautee 3/6"]
+  expect rows_of("kāutē? ka? kaautee? kaaute? k", policy) == ["missing kaautee 3/3"]
 }
 
 // What someone typed first, and the word that they were after.
@@ -159,9 +160,9 @@ test "however a word is rubbed out and retyped, that's one attempt" (
     steps.add(" +{last_pause}")
     if slip.is_headword {
       found_by = opens_after.map(letters => beginning(slip.meant, letters)) else slip.meant
-      expect listed("{steps} {found_by} >{slip.meant}") == ["{slip.first}>{slip.meant} 3/3"]
+      expect rows_of("{steps} {found_by} >{slip.meant}") == ["{slip.first}>{slip.meant} 3/3"]
     } else {
-      expect listed("{steps} {slip.meant}?") == ["missing {slip.meant} 3/3"]
+      expect rows_of("{steps} {slip.meant}?") == ["missing {slip.meant} 3/3"]
     }
   }
 }
@@ -170,14 +171,11 @@ test "every word that's given up for a different one is missing, even if they be
   words: List<Text> = ["kaute", "kouteka", "rorohiko", "rorohita", "rorotu", "runga"]
   for first in words {
     for second in words.filter(word => word != first) {
-      steps = typing(first) + typing(first).reversed() + typing(second)
-      expect listed(steps.join(" ")) == ["missing {first} 3/3", "missing {second} 3/3"].sorted()
+      steps = failing_keys(first) + failing_keys(first).reversed() + failing_keys(second)
+      expect rows_of(steps.join(" ")) == ["missing {first} 3/3", "missing {second} 3/3"].sorted()
     }
   }
 }
-
-// Returns a failed search for each key of a word that has no macrons.
-fn typing(word: Str) -> List<Text> { List.filled_by(word.size, last => "{word[..last + 1]}?") }
 
 // How someone's search for a word went, what that left in the box, and the row that it's due.
 table Finished | steps: Str               | left: Str   | row: Str {
@@ -224,19 +222,19 @@ test "however and whenever a finished search is rubbed out, the lists stay the s
     var steps = "{finished.steps} +{wait} {site.search(first)}"
     for (query, pause) in rest { steps.add(" +{pause} {site.search(query)}") }
     steps.add(" {site.search(beginning(finished.left, 0))}")
-    expect listed(steps).join(", ") == finished.row
+    expect rows_of(steps).join(", ") == finished.row
   }
 }
 
 test "a beginning of the search before still counts if the visitor stops at it" {
   before = each("rorohiko >roro", "rorohiko +61")
   steps = each("rorohi?", "rorohi? +61 ror? r", "r ror? rorohi? ror? r", "ror? rorohi? r")
-  expect listed("{before} {steps}") == ["missing rorohi 3/3"]
+  expect rows_of("{before} {steps}") == ["missing rorohi 3/3"]
 }
 
 test "a beginning of the search before still counts if it's respelled, and that's rubbed out" {
   rubbing = each("", "whāna whā wh w")
-  expect listed("whanaunga +61 whanau? whānau {rubbing}") == ["unconfirmed whanau 3"]
+  expect rows_of("whanaunga +61 whanau? whānau {rubbing}") == ["unconfirmed whanau 3"]
 }
 
 test "a macron that's added in place is a retry, and what's in the box in between isn't listed" {
@@ -245,48 +243,50 @@ test "a macron that's added in place is a retry, and what's in the box in betwee
     ("whanau? whnau? whānau >whānau", "whanau>whānau 3/3"),
     ("paua? pua pāua >pāua", "paua>pāua 3/3"),
   )
-  expect listed(steps) == [row]
+  expect rows_of(steps) == [row]
   suggested = cross_references.ranked(thrice(steps))[0]
   expect suggested.gave_up == 0 and suggested.evidence.map(retry => retry.searches) == [3, 3, 3]
 }
 
 test "a missing word whose macron is added in place counts once" {
-  expect listed("paho? pho? pāho?") == ["missing pāho 3/3"]
+  expect rows_of("paho? pho? pāho?") == ["missing pāho 3/3"]
   spellings = missing_words.ranked(thrice("paho? pho? pāho?"))[0].spellings
   expect spellings.map(spelling => copy spelling.text) == ["pāho"]
 }
 
 test "letters can be changed in place one after another" {
-  expect listed("ropu? rpu? rōpu? rōp rōpū >rōpū") == ["ropu>rōpū 3/3", "rōpu>rōpū 3/3"]
+  expect rows_of("ropu? rpu? rōpu? rōp rōpū >rōpū") == ["ropu>rōpū 3/3", "rōpu>rōpū 3/3"]
 }
 
 test "a change in place is no retry if it's unlike, unfinished, slow or parted by an entry" {
-  expect listed("mara? mra? mira?") == ["missing mara 3/3", "missing mira 3/3", "missing mra 3/3"]
+  expect rows_of("mara? mra? mira?") == ["missing mara 3/3", "missing mira 3/3", "missing mra 3/3"]
   steps = each("tane? tne?", "tane? tne? +61 tāne >tāne", "tane? +61 tne? tāne >tāne")
-  expect listed(steps) == ["missing tne 3/3", "unconfirmed tane 3"]
-  expect listed("paua? pua >pua pāua >pāua") == ["unconfirmed paua 3"]
+  expect rows_of(steps) == ["missing tne 3/3", "unconfirmed tane 3"]
+  expect rows_of("paua? pua >pua pāua >pāua") == ["unconfirmed paua 3"]
   expect unconfirmed.ranked(thrice("paua? pua >pua pāua >pāua"))[0].gave_up == 3
 }
 
 test "an entry that no search found also parts a change in place" {
-  expect listed(each("tane? >pua tne? tāne >tāne", "tane? tne? >pua tāne >tāne"))
+  expect rows_of(each("tane? >pua tne? tāne >tāne", "tane? tne? >pua tāne >tāne"))
     == ["missing tne 3/3", "unconfirmed tane 3"]
 }
 
 test "a search that was passed in changing a letter still counts where it was meant" {
-  expect listed("whnau? whanau? whnau? whānau >whānau") == ["whanau>whānau 3/3", "whnau>whānau 3/3"]
+  expect rows_of("whnau? whanau? whnau? whānau >whānau")
+    == ["whanau>whānau 3/3", "whnau>whānau 3/3"]
 }
 
 // The last letter that's rubbed out and the first that's typed look like a change in place.
 test "however far a word is rubbed out for a different one, it's still missing" {
   (first, second) = ("whakapono", "whakatika")
   for kept in 1..=5 {
-    steps =
-      typing(first) + typing(first)[kept - 1..first.size - 1].reversed() + typing(second)[kept..]
-    expect listed(steps.join(" ")) == ["missing {first} 3/3", "missing {second} 3/3"]
+    steps = failing_keys(first)
+      + failing_keys(first)[kept - 1..first.size - 1].reversed()
+      + failing_keys(second)[kept..]
+    expect rows_of(steps.join(" ")) == ["missing {first} 3/3", "missing {second} 3/3"]
   }
 
-  expect listed("kautere? kaut? kut? kāut? kāutu?") == ["missing kautere 3/3", "missing kāutu 3/3"]
+  expect rows_of("kautere? kaut? kut? kāut? kāutu?") == ["missing kautere 3/3", "missing kāutu 3/3"]
 }
 
 // Some are headwords, and some have a word of one letter, whose space is tidied away without it.
@@ -325,7 +325,7 @@ test "changing any letter in place for a like spelling counts as going straight 
     if not speller.are_alike(speller.word(slip), speller.word(meant)) { continue }
 
     (first, third) = (steps[0].search(slip), steps[2].search(meant))
-    expect listed("{first} {steps[1].search(before + after)} {third} {ending}", policy)
-      == listed("{first} {third} {ending}", policy)
+    expect rows_of("{first} {steps[1].search(before + after)} {third} {ending}", policy)
+      == rows_of("{first} {third} {ending}", policy)
   }
 }

@@ -30,6 +30,15 @@ fn action_of(step: Str) -> Action {
   if step.strip_suffix("?") is some(query) { :searched(query, 0) } else { :searched(step, 1) }
 }
 
+// Returns what's in the box after each key.
+pub fn typing(word: Str) -> List<Text> {
+  letters = word.char_list().map(c => "{c}")
+  List.filled_by(letters.size, last => letters[..last + 1].join(""))
+}
+
+// Returns a step for each key of a word, none of which has results.
+pub fn failing_keys(word: Str) -> List<Text> { typing(word).map(text => "{text}?") }
+
 pub const headwords: List<Text> = [
   "kaka", "kākā", "keke", "kōrero", "marae", "pāua", "pua", "rōpū", "roro", "tāne", "tiki",
   "whakapapa", "whānau",

@@ -1,7 +1,7 @@
 // Generated words that are typed and rubbed out key by key, under any rules. What's expected comes
 // from the rules that must always hold, and calls none of the code that links or judges searches.
 import ./policy { Policy }
-import ./shorthand { day }
+import ./shorthand { day, typing }
 import ./spelling { Speller }
 import ./state { State }
 import ./survey { Survey }
@@ -39,12 +39,6 @@ data Slip { key: Key, replaces: Bool }
 fn Slip.made_in(self, word: Str, at: Int) -> Text {
   letters = word.char_list().map(c => "{c}")
   letters[..at].join("") + @key.text + letters[at + if @replaces { 1 } else { 0 }..].join("")
-}
-
-// Returns what's in the box after each key.
-fn typing(word: Str) -> List<Text> {
-  letters = word.char_list().map(c => "{c}")
-  List.filled_by(letters.size, last => letters[..last + 1].join(""))
 }
 
 data Rules { macrons: Bool, doubled_letters: Bool }
