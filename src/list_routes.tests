@@ -1,10 +1,14 @@
 import server/scenarios { day, kill, move_clock, start }
-import ./scene { add_headwords, editor, opened, post_events, searched, with_server }
+import ./scene { add_headwords, editor, opened, post_events, searched, with_server, with_visits }
 
 with scenarios
 
+const retry = "kaakaa? +10 kākā >kākā"
+
+fn total(target: Str) -> Int { editor().get(target).int_at("total") }
+
 // Each event is sent by itself, last first.
-fn post_retry(visit: Str, spelling: Str, headword: Str) {
+fn post_backwards(visit: Str, spelling: Str, headword: Str) {
   for event in [
     opened(visit, 12, headword),
     searched(visit, 10, headword, 2),
@@ -14,15 +18,13 @@ fn post_retry(visit: Str, spelling: Str, headword: Str) {
   }
 }
 
-fn total(target: Str) -> Int { editor().get(target).int_at("total") }
-
 test "a third visit makes a suggestion, and a resent one doesn't" {
   with_server(() => {
     add_headwords(["kaka", "kākā"])
-    for visit in ["v1", "v2", "v2"] { post_retry(visit, "kaakaa", "kākā") }
+    for visit in ["v1", "v2", "v2"] { post_backwards(visit, "kaakaa", "kākā") }
     expect total("/cross-references") == 0
 
-    post_retry("v3", " Kaakaa", "ka\u{304}ka\u{304}")
+    post_backwards("v3", " Kaakaa", "ka\u{304}ka\u{304}")
     kill()
     start([])
     evidence = `{"at":"2027-03-01T08:00:00.000Z","found_by":"kākā","searches":2}`
@@ -34,8 +36,7 @@ test "a third visit makes a suggestion, and a resent one doesn't" {
 }
 
 test "changes to the rules and the headwords apply to earlier searches" {
-  with_server(() => {
-    for visit in ["v1", "v2", "v3"] { post_retry(visit, "kaakaa", "kākā") }
+  with_visits([], [(3, retry)], () => {
     expect total("/cross-references") == 0
     add_headwords(["kākā"])
     for (patch, expected) in [
@@ -52,9 +53,7 @@ test "changes to the rules and the headwords apply to earlier searches" {
 }
 
 test "a list covers the last 90 days, unless it's asked for others" {
-  with_server(() => {
-    add_headwords(["kākā"])
-    for visit in ["v1", "v2", "v3"] { post_retry(visit, "kaakaa", "kākā") }
+  with_visits(["kākā"], [(3, retry)], () => {
     move_clock(day * 89)
     expect total("/cross-references") == 1
     move_clock(day)
@@ -67,12 +66,7 @@ test "a list covers the last 90 days, unless it's asked for others" {
 }
 
 test "a list comes in pages" {
-  with_server(() => {
-    add_headwords(["kākā"])
-    for spelling in ["kaaka", "kaakaa", "kakaa"] {
-      for number in 0..3 { post_retry("{spelling}{number}", spelling, "kākā") }
-    }
-
+  with_visits(["kākā"], [(3, "kaaka? kākā >kākā"), (3, retry), (3, "kakaa? kākā >kākā")], () => {
     page = editor().get("/cross-references?offset=1&limit=1")
     expect page.int_at("total") == 3 and page.int_at("items.size") == 1
     expect page.text_at("items.0.spelling") == "kaakaa"
@@ -81,16 +75,8 @@ test "a list comes in pages" {
 }
 
 test "a word is missing until the editors write it" {
-  with_server(() => {
-    events = [
-      searched("v1", 0, "roroh", 0),
-      searched("v1", 1, "Rorohiko", 0),
-      searched("v2", 2, "roorohiko", 0),
-      searched("v1", 9, "hiko", 3),
-      opened("v1", 12, "hiko"),
-      searched("v3", 20, "rorohiko", 0),
-    ]
-    expect post_events(events).status() == 200
+  visits: [(Int, Str)] = [(1, "roroh? Rorohiko? hiko >hiko"), (1, "roorohiko?"), (1, "rorohiko?")]
+  with_visits([], visits, () => {
     expect editor().get("/missing-words").json_at("items")
       == `[{"word":"rorohiko","to_write":false,"visits":3,"attempts":3,`
         + `"spellings":[{"text":"rorohiko","attempts":2},{"text":"roorohiko","attempts":1}],`
@@ -102,11 +88,8 @@ test "a word is missing until the editors write it" {
 }
 
 test "evidence that's split between two headwords is shown as unconfirmed" {
-  with_server(() => {
-    add_headwords(["kaka", "kākā", "kakā"])
-    for visit in ["v1", "v2"] { post_retry(visit, "kaakaa", "kākā") }
-    post_retry("v3", "kaakaa", "kaka")
-    expect post_events([searched("v4", 0, "kaakaa", 0)]).status() == 200
+  visits: [(Int, Str)] = [(2, retry), (1, "kaakaa? kaka >kaka"), (1, "kaakaa?")]
+  with_visits(["kaka", "kākā", "kakā"], visits, () => {
     expect total("/cross-references") == 0 and total("/missing-words") == 0
     expect editor().get("/unconfirmed-spellings").json_at("items")
       == `[{"spelling":"kaakaa","visits":4,"gave_up":1,"matches":["kaka","kakā","kākā"],`

@@ -2,7 +2,9 @@ import server/access_test { Customer }
 import server/request_search
 import server/scenarios { TestClient, anonymous }
 import server/two_worlds
-import ./scene { add_headwords, decide, editor, opened, post_events, searched, site, with_server }
+import ./scene {
+  add_headwords, decide, editor, post_events, post_visits, searched, site, with_server,
+}
 
 with scenarios
 
@@ -31,16 +33,7 @@ test "only editors can use the editors' routes" {
 // Gives each of the editors' lists a row.
 fn post_traffic(name: Str) {
   add_headwords(["whānau", name])
-  for visit in ["{name}1", "{name}2", "{name}3"] {
-    events = [
-      searched(visit, 0, "whanau", 0),
-      searched(visit, 1, "whānau", 1),
-      opened(visit, 2, "whānau"),
-      searched(visit, 3, "rorohiko", 0),
-      searched(visit, 4, "whaanau", 0),
-    ]
-    expect post_events(events).status() == 200
-  }
+  post_visits([(3, "whanau? whānau >whānau rorohiko? whaanau?")], name)
 }
 
 // This test and the next find the routes for themselves, so they cover any that's added later.

@@ -3,7 +3,7 @@ import tasks
 import server/saved_state
 import server/saved_state_disk
 import server/scenarios { kill, start }
-import ./scene { add_headwords, editor, opened, post_events, searched, tokens, with_server }
+import ./scene { add_headwords, editor, post_visits, tokens, with_server }
 import ./main
 import ./access
 
@@ -46,14 +46,7 @@ test "an ending that's written with a hyphen comes off" {
     expect editor().patch("/rules", `{"endings":["-tia","-hia"]}`).status() == 200
     expect editor().get("/rules").json_at("endings") == `["-tia","-hia"]`
 
-    var events = List.filled_by(4, number => searched("stops{number}", 0, "kōrerohia", 0))
-    for visit in ["v1", "v2", "v3"] {
-      events.push(searched(visit, 0, "kōrerotia", 0))
-      events.push(searched(visit, 1, "kōrero", 1))
-      events.push(opened(visit, 2, "kōrero"))
-    }
-
-    expect post_events(events).status() == 200
+    post_visits([(4, "kōrerohia?"), (3, "kōrerotia? kōrero >kōrero")])
     expect editor().get("/missing-words").int_at("total") == 0
     suggested = editor().get("/cross-references")
     expect suggested.int_at("total") == 1
@@ -107,7 +100,7 @@ test "an ending is accepted just if it's letters after any hyphen, and then thos
       expect reply.status() == 200 and reply.text_at("endings.0") == ending
       add_headwords(["tiki"])
       query = "tiki{rest.filter_map(piece => piece.letters).join("")}"
-      expect post_events([searched("v1", 0, query, 0)]).status() == 200
+      post_visits([(1, "{query}?")])
       expect editor().get("/unconfirmed-spellings").json_at("items").contains(`"matches":["tiki"]`)
     }
   })
@@ -150,7 +143,7 @@ test "endings that are already saved lose their hyphen, and bad ones block no ot
     start(["BUILD=new"])
 
     add_headwords(["kōrero"])
-    expect post_events([searched("v1", 0, "kōrerotia", 0)]).status() == 200
+    post_visits([(1, "kōrerotia?")])
     expect editor().get("/unconfirmed-spellings").text_at("items.0.matches.0") == "kōrero"
 
     expect editor().patch("/rules", `{"min_visits":5}`).int_at("min_visits") == 5

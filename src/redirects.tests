@@ -2,22 +2,11 @@ import server/scenarios { anonymous, kill, start }
 import ./decision { Decision }
 import ./paging { PageSize }
 import ./scene {
-  add_headwords, decide, delete_headword, editor, opened, post_events, published, searched, site,
-  with_server,
+  add_headwords, decide, delete_headword, editor, published, site, with_server, with_visits,
 }
 
 test "the site gets what an editor referred, whatever was searched for" with scenarios {
-  with_server(() => {
-    add_headwords(["kaka", "kākā", "rōpū"])
-    for visit in ["v1", "v2", "v3"] {
-      events = [
-        searched(visit, 0, "kaakaa", 0),
-        searched(visit, 1, "kākā", 1),
-        opened(visit, 2, "kākā"),
-      ]
-      expect post_events(events).status() == 200
-    }
-
+  with_visits(["kaka", "kākā", "rōpū"], [(3, "kaakaa? kākā >kākā")], () => {
     expect site().get("/redirects").body == `{"redirects":[],"next":null}`
     decide(["ropu>rōpū", "asdf=ignore", "waea=write"])
     kill()
