@@ -1,5 +1,5 @@
-// Generated visits and decisions, against a count by hand from the ticket's words. That calls none
-// of the code that links, compares or judges searches.
+// Generated visits and decisions, against a count by hand from the rules in README.md and NOTES.md.
+// That calls none of the code that links, compares or judges searches.
 import ./cross_references
 import ./decision { Decision }
 import ./missing_words

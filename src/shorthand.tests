@@ -1,10 +1,14 @@
 // A short way to write a visit in a test.
 import time { Date }
+import ./cross_references
 import ./decision { Decision }
 import ./event { Action, Event }
+import ./missing_words
 import ./period { Period }
+import ./policy { Policy }
 import ./state { State }
 import ./survey { Survey }
+import ./unconfirmed
 
 // In "kaka? kākā >kākā +90 kea?", a search fails, one has results, an entry is opened, 90 seconds
 // pass and another search fails. A space in a search is written as "_". Steps that have no pause
@@ -67,4 +71,20 @@ pub fn survey_of(visits: [Str], to_write: [Str] = []) -> Survey {
   var state = state_with(visits)
   mark_to_write(edit state, to_write)
   Survey(state, day(0))
+}
+
+// Three visits take these steps, a second apart unless a pause is given.
+pub fn thrice(steps: Str, policy: Policy = Policy {}) -> Survey {
+  var state = state_with([steps, steps, steps], pace: 1s)
+  state.policy = policy
+  Survey(state, day(0))
+}
+
+// Writes out every row that those three visits make, with its visits and attempts.
+pub fn rows_of(steps: Str, policy: Policy = Policy {}) -> List<Text> {
+  survey = thrice(steps, policy)
+  suggested = cross_references.ranked(survey)
+  suggested.map(row => "{row.spelling}>{row.headword} {row.visits}/{row.attempts}")
+    + missing_words.ranked(survey).map(row => "missing {row.word} {row.visits}/{row.attempts}")
+    + unconfirmed.ranked(survey).map(row => "unconfirmed {row.spelling} {row.visits}")
 }

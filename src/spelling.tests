@@ -1,3 +1,6 @@
+import server/scenarios
+import ./scene { field, listed, with_visits }
+import ./shorthand { rows_of }
 import ./typed { Typed, normalize }
 
 fn match_by(policy: Policy, a: Str, b: Str) -> Bool {
@@ -82,4 +85,24 @@ test "whatever the rules, a word cut off before a new letter is a beginning" (
   rest: Text,
 ) {
   expect begins_by(policy, "{start}a", "{start}ak{rest}")
+}
+
+test "an ending comes off a word that ends in its first letter" {
+  policy = each(Policy { endings: ["ina"] }, Policy { macrons: false })
+  expect rows_of("tikiina? tiki >tiki", policy) == ["tikiina>tiki 3/3"]
+}
+
+test "a space isn't one of the five letters that a typo needs" with scenarios {
+  visits: [(Int, Str)] = [(3, "ia_wā? ia_rā >ia_rā"), (3, "kia_ors? kia_ora >kia_ora")]
+  with_visits(["ia rā", "kia ora"], visits, () => {
+    expect listed() == ["missing ia wā 3", "kia ors>kia ora 3"]
+    expect field("/missing-words", "0.opened_instead") == `[{"text":"ia rā","attempts":3}]`
+  })
+}
+
+test "short phrases that differ by a letter, or by an ending, are different words" with scenarios {
+  (first, second) = each(("ia wā", "ia rā"), ("i anga", "i ahia"))
+  with_visits([], [(1, "{first.replace(" ", "_")}? {second.replace(" ", "_")}?")], () => {
+    expect listed() == ["missing {second} 1", "missing {first} 1"]
+  })
 }
