@@ -37,6 +37,16 @@ test "a decision is tidied, names its editor and survives a restart" {
   })
 }
 
+test "headwords that are null are taken as left out" {
+  with_server(() => {
+    body = `{"decisions":[{"spelling":"waea","decision":"write","headwords":null}]}`
+    expect editor().post("/decisions", body).int_at("saved") == 1
+    expect stored() == "waea" and column("decision") == [`"write"`]
+    expect column("in_force") == ["true"]
+    expect not editor().get("/decisions").body.contains("headwords")
+  })
+}
+
 test "a decision replaces or clears that very spelling's, and no like one's" {
   with_headwords(() => {
     decide(["paho>kaka", "pāho=write", "paaho=write"])

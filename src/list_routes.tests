@@ -1,5 +1,8 @@
 import server/scenarios { day, kill, move_clock, start }
-import ./scene { add_headwords, editor, opened, post_events, searched, with_server, with_visits }
+import ./scene {
+  add_headwords, editor, field, listed, post_visits, opened, post_events, searched, with_server,
+  with_visits,
+}
 
 with scenarios
 
@@ -74,6 +77,18 @@ test "a list comes in pages" {
   })
 }
 
+test "a page has 1 to 500 rows" {
+  with_server(() => {
+    for path in ["/missing-words", "/cross-references", "/unconfirmed-spellings"] {
+      expect editor().get("{path}?limit=500").status() == 200
+      for limit in [0, 501] {
+        reply = editor().get("{path}?limit={limit}")
+        expect reply.status() == 400 and reply.text_at("field") == "limit"
+      }
+    }
+  })
+}
+
 test "a word is missing until the editors write it" {
   visits: [(Int, Str)] = [(1, "roroh? Rorohiko? hiko >hiko"), (1, "roorohiko?"), (1, "rorohiko?")]
   with_visits([], visits, () => {
@@ -95,6 +110,34 @@ test "evidence that's split between two headwords is shown as unconfirmed" {
       == `[{"spelling":"kaakaa","visits":4,"gave_up":1,"matches":["kaka","kakā","kākā"],`
         + `"led_to":[{"headword":"kākā","visits":2},{"headword":"kaka","visits":1}],`
         + `"opened_instead":[]}]`
+  })
+}
+
+test "unconfirmed spellings that tie go by how many gave up, and then by spelling" {
+  visits: [(Int, Str)] = [
+    (2, "kēkē?"),
+    (2, "kekē?"),
+    (2, "koorero? kōrero >kōrero"),
+    (1, "whanau?"),
+    (1, "whanau? whānau >whānau"),
+  ]
+  with_visits(["keke", "kōrero", "whānau"], visits, () => {
+    expect listed() == ["kekē", "kēkē", "whanau", "koorero"].map(text => "unconfirmed {text} 2")
+    expect List.filled_by(4, row => field("/unconfirmed-spellings", "{row}.gave_up"))
+      == ["2", "2", "1", "0"]
+  })
+}
+
+test "a row shows the ten commonest entries that were opened instead" {
+  entries: List<Text> = [
+    "ahi", "ao", "awa", "hau", "ika", "kai", "manu", "one", "rangi", "ua", "wai",
+  ]
+  with_visits(entries, [(1, "rorohiko? wai >wai")], () => {
+    for entry in entries { post_visits([(1, "rorohiko? {entry} >{entry}")], entry) }
+    expect listed() == ["missing rorohiko 12"]
+    once = entries[..9].map(entry => json.object().put("text", entry).put("attempts", 1).finish())
+    expect field("/missing-words", "0.opened_instead")
+      == `[{"text":"wai","attempts":2},` + once.join(",") + "]"
   })
 }
 
