@@ -19,11 +19,14 @@ import urllib.request
 
 VISITS = int(os.environ.get("VISITS", 30_000))
 SITE, EDITOR = "site-token-for-tests", "editor-token-for-tests"
-START = datetime.datetime.now(datetime.timezone.utc) - datetime.timedelta(days=30)
+START = datetime.datetime.now(datetime.timezone.utc).replace(microsecond=0) - datetime.timedelta(days=30)
 LISTS = ["/missing-words", "/cross-references", "/unconfirmed-spellings"]
 
 SYLLABLES = [consonant + vowel for consonant in "hkmnprtw" for vowel in "aeiou"]
 ROOTS = ["".join(parts) for parts in itertools.product(SYLLABLES, repeat=3)]
+LONG = "pa" * 100
+WIDE = "𠀀𠀁" * 98  # letters of the most bytes that a search can have, with room for four more
+DAYS = itertools.count()
 
 
 @contextlib.contextmanager
@@ -74,6 +77,37 @@ def read_lists():
         page = call("GET", path + "?limit=500")
         print(f"{path}: {page['total']} rows in {time.monotonic() - began:.1f} s", flush=True)
         yield page
+
+
+def post_on_own_day(failures, found_by=None, opened=()):
+    """Posts a visit that has a day to itself, and returns the path that lists just that day."""
+    steps = [("search", {"query": query, "results": 0}) for query in failures]
+    steps += [("search", {"query": found_by, "results": 1})] if found_by else []
+    steps += [("open", {"headword": headword}) for headword in opened]
+
+    # The steps are a microsecond apart. At one instant, a search that comes twice is stored once.
+    day = next(DAYS)
+    events = [event(kind, str(day), day * 86400 + place / 1e6, **fields)
+              for place, (kind, fields) in enumerate(steps)]
+    post_events(events)
+    date = events[0]["at"][:10]
+    return f"/missing-words?from={date}&to={date}"
+
+
+def seconds_to_get(path):
+    return min(timeit.repeat(lambda: call("GET", path), number=1, repeat=3))
+
+
+def check_cost(name, measure, measure_usual, most, tries=5):
+    """Takes the two in turn, and tries again if it has to, since a busy machine can slow either."""
+    usual = fastest = float("inf")
+    for _ in range(tries):
+        usual = min(usual, measure_usual())
+        fastest = min(fastest, measure())
+        if fastest <= most * usual:
+            break
+    print(f"{name}: {fastest / usual:.2f} times as long as usual", flush=True)
+    assert fastest <= most * usual, name
 
 
 def traffic():
@@ -151,9 +185,6 @@ def check_longest_retyping():
     assert (suggested["total"], unconfirmed["total"]) == (0, 0)
 
 
-WIDE = "𠀀𠀁" * 98  # letters of the most bytes that a search can have, with room for four more
-
-
 def check_repeated_search():
     """A script that repeats one search to the end of a few visits doesn't stop the lists."""
     call("POST", "/headwords", {"headwords": ["kai"]})
@@ -170,25 +201,8 @@ def check_repeated_search():
 def check_cost_of_judging():
     """However a long attempt goes and ends, it costs about as much as that many short ones."""
     call("POST", "/headwords", {"headwords": ["kai", WIDE + "ka"]})
-    days = itertools.count()
-
-    def seconds_to_list(failures, found_by=None, opened=None):
-        day = next(days)
-        visit, second = str(day), day * 86400
-        events = [event("search", visit, second, query=query, results=0) for query in failures]
-        if found_by:
-            events.append(event("search", visit, second, query=found_by, results=1))
-        if opened:
-            events.append(event("open", visit, second, headword=opened))
-        for place, sent in enumerate(events):
-            sent["at"] = f"{sent['at'][:19]}.{place:06}Z"
-        post_events(events)
-
-        date = events[0]["at"][:10]
-        return min(timeit.repeat(lambda: call("GET", f"/missing-words?from={date}&to={date}"), number=1, repeat=3))
-
     size = 4998
-    usual = seconds_to_list(f"{n:04}{WIDE[4:]}{n:04}" for n in range(size))
+    usual = seconds_to_get(post_on_own_day(f"{n:04}{WIDE[4:]}{n:04}" for n in range(size)))
     attempts = {
         "repeats": [WIDE + "ko"] * size,
         "typos": [f"{WIDE}{n:04}" for n in reflected(size)],
@@ -197,64 +211,43 @@ def check_cost_of_judging():
         "rubbed out": [WIDE + "ko"] + [WIDE + "k"] * (size - 1),
     }
     for name, failures in attempts.items():
-        last = failures[-1]
-        for ending in [(), (last[:-1] + "e",), (last[:-1],), (last[:-1] + "e", "kai"), (last[:-1] + "e", WIDE + "ka")]:
-            ratio = seconds_to_list(failures, *ending) / usual
-            print(f"{name}: {ratio:.1f} times as long", flush=True)
-            assert ratio < 15, name
+        shortened = failures[-1][:-1]
+        like = shortened + "e"
+        for ending in [(), (like,), (shortened,), (like, ["kai"]), (like, [WIDE + "ka"])]:
+            path = post_on_own_day(failures, *ending)
+            check_cost(name, lambda: seconds_to_get(path), lambda: usual, most=15, tries=1)
 
 
-LONG = "pa" * 100
-DAYS = itertools.count()
-
-
-def post_full_visit(searches, ending=()):
-    """Cycles through the failed searches until `ending` fills the visit. Returns its day's lists' query."""
-    day = next(DAYS)
-    failures = itertools.islice(itertools.cycle(searches), 5000 - len(ending))
-    steps = [("search", {"query": query, "results": 0}) for query in failures] + list(ending)
-    events = [event(kind, str(day), day * 86400, **fields) for kind, fields in steps]
-    for place, sent in enumerate(events):
-        sent["at"] = f"{sent['at'][:19]}.{place:06}Z"
-    post_events(events)
-    date = events[0]["at"][:10]
-    return f"/missing-words?from={date}&to={date}"
-
-
-def check_cost(name, path, usual_path, most=3):
-    """Takes the two in turn, and tries again if it has to, since a busy machine can slow either."""
-    fastest = {path: float("inf"), usual_path: float("inf")}
-    for tries in range(1, 16):
-        for each in fastest:
-            fastest[each] = min(fastest[each], timeit.timeit(lambda: call("GET", each), number=1))
-        ratio = fastest[path] / fastest[usual_path]
-        if tries >= 2 and ratio <= most:
-            break
-    print(f"{name}: {ratio:.1f} times as long as one search repeated", flush=True)
-    assert ratio <= most, name
+def post_full_visit(searches, opened=()):
+    """Cycles through the failed searches, and leaves just room to find and open any entries."""
+    room = 5000 - (1 + len(opened) if opened else 0)
+    failures = itertools.islice(itertools.cycle(searches), room)
+    return post_on_own_day(failures, opened[0] if opened else None, opened)
 
 
 def check_cost_of_full_visits():
     """A full visit costs at most three times as much as one that repeats a search of that size."""
     repeated = post_full_visit([LONG])
+
+    def check_against_repeated(name, path, most=3):
+        check_cost(name, lambda: seconds_to_get(path), lambda: seconds_to_get(repeated), most)
+
     alternating = post_full_visit([LONG, LONG[:-1] + "o"])
     assert [(row["visits"], row["attempts"]) for row in call("GET", alternating)["items"]] == [(1, 1)]
-    check_cost("two in turn", alternating, repeated)
+    check_against_repeated("two in turn", alternating)
 
     doubled = "paa" + LONG[4:]
     entries = [doubled[:-1] + letter for letter in "bcdefghijk"]
     call("POST", "/headwords", {"headwords": entries})
-    opens_ten = [("search", {"query": entries[0], "results": 1})]
-    opens_ten += [("open", {"headword": entry}) for entry in entries]
-    for likeness, pair, ending in [
+    for likeness, pair, opened in [
         ("alike", [LONG, LONG[:-1] + "o"], []),
         ("unlike", [LONG, "ko" + LONG[2:-2] + "ko"], []),
-        ("like ten entries", [doubled, doubled[:-1] + "o"], opens_ten),
+        ("like ten entries", [doubled, doubled[:-1] + "o"], entries),
     ]:
         for order, searches in ways_to_mix(*pair).items():
             # README.md gives this as a limit: 5,000 spellings make 50,000 pieces of evidence.
-            most = 12 if ending and order == "with any macrons" else 3
-            check_cost(f"{likeness}, {order}", post_full_visit(searches, ending), repeated, most)
+            most = 12 if opened and order == "with any macrons" else 3
+            check_against_repeated(f"{likeness}, {order}", post_full_visit(searches, opened), most)
 
 
 def ways_to_mix(first, second):
@@ -345,21 +338,16 @@ def check_busy_corrections():
 
 def check_cost_of_decisions(name, path, decisions):
     """A list takes about as long with these decisions as with none, and is the same once they're cleared."""
-    def seconds():
-        return min(timeit.repeat(lambda: call("GET", path), number=1, repeat=3))
+    undecided, decided = call("GET", path), None
 
-    undecided = call("GET", path)
-    without = within = float("inf")
-    for _ in range(5):  # It tries again if it has to, since a busy machine can slow either.
-        without = min(without, seconds())
+    def seconds_with_decisions():
+        nonlocal decided
         decide(decisions)
-        within = min(within, seconds())
-        decided = call("GET", path)
+        seconds, decided = seconds_to_get(path), call("GET", path)
         decide({"spelling": sent["spelling"], "decision": "clear"} for sent in decisions)
-        if within <= 1.5 * without:
-            break
-    print(f"{name}: {within / without:.2f} times as long as with no decisions", flush=True)
-    assert within <= 1.5 * without, name
+        return seconds
+
+    check_cost(f"{name}, with decisions", seconds_with_decisions, lambda: seconds_to_get(path), most=1.5)
     assert call("GET", path) == undecided
     return decided
 
