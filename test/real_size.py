@@ -1,7 +1,7 @@
 #!/usr/bin/env python3
 """Runs the built server on a busy site's traffic, and on the largest input that each route takes.
 
-VISITS sets how much traffic there is.
+Each check starts its own server on fresh data. VISITS sets how much traffic there is.
 """
 import contextlib
 import datetime
@@ -11,6 +11,7 @@ import json
 import os
 import random
 import subprocess
+import tempfile
 import time
 import timeit
 import urllib.error
@@ -30,7 +31,8 @@ DAYS = itertools.count()
 
 
 @contextlib.contextmanager
-def server(folder):
+def fresh_server():
+    folder = os.path.join(tempfile.mkdtemp(dir="."), "data")
     settings = {"DATA": folder, "SITE_TOKENS": f"site:{SITE}", "EDITOR_TOKENS": f"hine:{EDITOR}"}
     process = subprocess.Popen([os.environ["PROGRAM"]], env=os.environ | settings, stdout=subprocess.PIPE)
     try:
@@ -123,10 +125,14 @@ def traffic():
             yield event("open", visit, number + 9, headword=f"whā{root}")
 
 
-def check_busy_site():
+def post_busy_site():
     for batch in batches(ROOTS, 5000):
         call("POST", "/headwords", {"headwords": [f"whā{root}" for root in batch]})
     post_events(traffic())
+
+
+def check_busy_site():
+    post_busy_site()
     for page in read_lists():
         assert page["total"] == 1000
         assert {row["visits"] for row in page["items"]} == {VISITS // 3000}
@@ -284,13 +290,17 @@ def read_pages(name, token=EDITOR):
         cursor = page["next"]
 
 
-def check_largest_decisions():
+def post_largest_decisions():
     """Full batches of the longest decisions, with every wide character sent as an escape."""
     headwords = [WIDE + "😀😁😀" + last for last in "😅😄😃😂😆"]
     call("POST", "/headwords", {"headwords": headwords})
     spellings = [f"{WIDE}{number:04}" for number in range(1500)]
     decide({"spelling": spelling, "decision": "refer", "headwords": headwords} for spelling in spellings)
+    return spellings, headwords
 
+
+def check_largest_decisions():
+    spellings, headwords = post_largest_decisions()
     listed = [(row["spelling"], row["headwords"]) for row in read_pages("decisions")]
     assert listed == [(spelling, headwords) for spelling in spellings]
     published = [(row["spelling"], row["headword"]) for row in read_pages("redirects", SITE)]
@@ -304,6 +314,7 @@ def correct(headword, spelling):
 
 def check_largest_correction():
     """All of the longest decisions name the longest headword, which gets another such spelling."""
+    post_largest_decisions()
     before = list(read_pages("redirects", SITE))
     old, new = before[0]["headword"], WIDE + "😀😁😀😁"
     correct(old, new)
@@ -313,9 +324,11 @@ def check_largest_correction():
 
 
 def check_largest_inheritance():
-    """Another entry takes the spelling that all of those decisions name, and then gives it up."""
+    """Another entry takes the spelling that all of the longest decisions name, and then gives it up."""
+    _, headwords = post_largest_decisions()
+    deleted, other = WIDE + "😀😁😀😁", WIDE + "😁😁😁😁"
+    correct(min(headwords), deleted)
     before = list(read_pages("redirects", SITE))
-    deleted, other = before[0]["headword"], WIDE + "😁😁😁😁"
     call("DELETE", "/headwords/" + urllib.parse.quote(deleted), status=204)
     call("POST", "/headwords", {"headwords": [other]})
     correct(other, deleted)
@@ -330,14 +343,15 @@ def check_busy_corrections():
         pages = [call("GET", f"/cross-references?limit=500&offset={offset}") for offset in (0, 500)]
         return [row for page in pages for row in page["items"]]
 
+    post_busy_site()
     before = suggestions()
     for row in before:
         correct(row["headword"], row["headword"] + "nui")
     assert suggestions() == [row | {"headword": row["headword"] + "nui"} for row in before]
 
 
-def check_cost_of_decisions(name, path, decisions):
-    """A list takes about as long with these decisions as with none, and is the same once they're cleared."""
+def list_with_decisions(name, path, decisions):
+    """Returns the list under these decisions, which mustn't slow it much, or leave a trace once cleared."""
     undecided, decided = call("GET", path), None
 
     def seconds_with_decisions():
@@ -360,7 +374,8 @@ def many_decisions():
 
 
 def check_busy_decisions():
-    page = check_cost_of_decisions("a busy site", "/missing-words?limit=500", list(many_decisions()))
+    post_busy_site()
+    page = list_with_decisions("a busy site", "/missing-words?limit=500", list(many_decisions()))
     assert page["total"] == 500 and all(row["to_write"] for row in page["items"])
 
 
@@ -368,7 +383,7 @@ def check_quiet_decisions():
     """With few searches and headwords, reading every decision would be most of a list's work."""
     call("POST", "/headwords", {"headwords": ["whāhahaha"]})
     post_events(itertools.islice(traffic(), 1000))
-    check_cost_of_decisions("a quiet site", "/missing-words", list(many_decisions()))
+    list_with_decisions("a quiet site", "/missing-words", list(many_decisions()))
 
 
 def check_like_words_to_write():
@@ -376,30 +391,25 @@ def check_like_words_to_write():
     spellings = sorted(map("".join, itertools.islice(itertools.product(["pa", "pā"], repeat=16), 40_000)))
     post_events(event("search", str(n), n, query=query, results=0) for n, query in enumerate(spellings))
     decisions = [{"spelling": spelling, "decision": "write"} for spelling in spellings[1::2]]
-    page = check_cost_of_decisions("like words to write", "/missing-words", decisions)
+    page = list_with_decisions("like words to write", "/missing-words", decisions)
     assert page["total"] == 20_000
     assert (page["items"][0]["word"], page["items"][0]["visits"]) == (spellings[1], 20_001)
 
 
-with server("busy"):
-    check_busy_site()
-    check_busy_decisions()
-    check_busy_corrections()
-with server("quiet"):
-    check_quiet_decisions()
-with server("like"):
-    check_like_words_to_write()
-with server("decisions"):
-    check_largest_decisions()
-    check_largest_correction()
-    check_largest_inheritance()
-with server("largest"):
-    check_largest_requests()
-with server("retyping"):
-    check_longest_retyping()
-with server("judging"):
-    check_cost_of_judging()
-with server("repeated"):
-    check_repeated_search()
-with server("full"):
-    check_cost_of_full_visits()
+for check in [
+    check_busy_site,
+    check_busy_decisions,
+    check_busy_corrections,
+    check_quiet_decisions,
+    check_like_words_to_write,
+    check_largest_decisions,
+    check_largest_correction,
+    check_largest_inheritance,
+    check_largest_requests,
+    check_longest_retyping,
+    check_cost_of_judging,
+    check_repeated_search,
+    check_cost_of_full_visits,
+]:
+    with fresh_server():
+        check()
