@@ -41,34 +41,35 @@ fn time_of(minute: Int) -> Moment { Moment.epoch() + 1h + 1m * minute }
 
 // A spelling's openings over some time, or one name in a `refer`. It counts for whichever headword
 // is spelled `to`, but only its owner's corrections change that.
-data Lead { to: Text, owner: Int? }
+data Mention { to: Text, owner: Int? }
 
 type Model {
   entries: Map<Text, Int> = Map(),  // each headword's number
   added: Int = 0,
   added_under: Map<Int, Text> = Map(),  // for each entry that hasn't been corrected
 
-  // Until it's first taken, a spelling's openings are the lead that has its own number.
-  leads: List<Lead> = Spelling.all.map(spelling => Lead { to: spelling.text, owner: none }),
-  takings: List<(Int, Spelling, Int)> = [],  // when an entry took a spelling, and the new lead
+  // Until it's first taken, a spelling's openings are the mention that has its own number.
+  mentions: List<Mention> =
+    Spelling.all.map(spelling => Mention { to: spelling.text, owner: none }),
+  takings: List<(Int, Spelling, Int)> = [],  // when an entry took a spelling, and the new mention
   refers: Map<Text, List<Int>> = Map(),
 }
 
-fn Model.new_lead(edit self, headword: Str) -> Int {
-  @leads.push(Lead { to: headword, owner: @entries[headword] })
-  @leads.size - 1
+fn Model.new_mention(edit self, headword: Str) -> Int {
+  @mentions.push(Mention { to: headword, owner: @entries[headword] })
+  @mentions.size - 1
 }
 
 fn Model.take_spelling(edit self, entry: Int, spelling: Spelling, minute: Int) {
   @entries[spelling.text] = entry
-  lead = @new_lead(spelling.text)
-  @takings.push((minute, spelling, lead))
+  mention = @new_mention(spelling.text)
+  @takings.push((minute, spelling, mention))
 }
 
 fn Model.add(edit self, spelling: Spelling, minute: Int) {
   if @entries.has(spelling.text) { return }
-  for edit lead in @leads {
-    if lead.to == spelling.text { lead.owner = @added }
+  for edit mention in @mentions {
+    if mention.to == spelling.text { mention.owner = @added }
   }
 
   @take_spelling(@added, spelling, minute)
@@ -84,13 +85,13 @@ fn Model.correct(edit self, from: Spelling, to: Spelling, minute: Int) -> Bool {
 
   // A refer that names both keeps just the entry's own name.
   for _, edit named in @refers {
-    if named.any(lead => @leads[lead].owner == entry) {
-      named.retain(lead => @leads[lead].to != to.text)
+    if named.any(mention => @mentions[mention].owner == entry) {
+      named.retain(mention => @mentions[mention].to != to.text)
     }
   }
 
-  for edit lead in @leads {
-    if lead.owner == entry { lead.to = to.text }
+  for edit mention in @mentions {
+    if mention.owner == entry { mention.to = to.text }
   }
 
   @take_spelling(entry, to, minute)
@@ -100,19 +101,19 @@ fn Model.correct(edit self, from: Spelling, to: Spelling, minute: Int) -> Bool {
 fn Model.refer(edit self, spelling: Str, headwords: [Text]) -> Bool {
   if @entries.has(spelling) or not headwords.all(text => @entries.has(text)) { return false }
   var named = List<Int>()
-  for headword in headwords { named.push(@new_lead(headword)) }
+  for headword in headwords { named.push(@new_mention(headword)) }
   @refers[spelling] = named
   true
 }
 
 fn Model.opened(self, spelling: Spelling, minute: Int) -> Text {
   latest = @takings.last_where(taking => taking.1 == spelling and taking.0 <= minute)
-  @leads[latest?.2 else Int(spelling)].to
+  @mentions[latest?.2 else Int(spelling)].to
 }
 
 fn Model.decisions(self) -> List<(Text, Decision)> {
   @refers.keys().sorted().map(spelling => {
-    (copy spelling, Decision.refer(@refers[spelling].map(lead => copy @leads[lead].to)))
+    (copy spelling, Decision.refer(@refers[spelling].map(mention => copy @mentions[mention].to)))
   })
 }
 

@@ -1,6 +1,6 @@
 // The list of spellings that should lead to entries that we already have.
 import ./survey { Retry, Survey }
-import ./verdict { Correction }
+import ./verdict { Misspelling }
 
 const max_evidence = 5
 
@@ -21,53 +21,53 @@ pub fn ranked(survey: Survey) -> List<CrossReference> {
   // Each one is backed by enough visits that went from that very spelling to that very headword.
   claim every row in result {
     row.visits
-        == visits_behind(survey, Correction { spelling: row.spelling, headword: row.headword })
+        == visits_behind(survey, Misspelling { spelling: row.spelling, headword: row.headword })
       and row.visits >= survey.policy.min_visits
   }
 
   // No setting lets one or two people's searches make a suggestion.
   claim every row in result {
-    visits_behind(survey, Correction { spelling: row.spelling, headword: row.headword }) > 2
+    visits_behind(survey, Misspelling { spelling: row.spelling, headword: row.headword }) > 2
   }
 
   // Enough visits always make a suggestion, and just one.
   claim every retry in survey.retries {
-    if is_supported(survey, retry.correction) {
-      any row in result { row.correction() == retry.correction }
+    if is_supported(survey, retry.misspelling) {
+      any row in result { row.misspelling() == retry.misspelling }
     }
   }
 
-  claim result.all_distinct(row => row.correction())
+  claim result.all_distinct(row => row.misspelling())
 
   // A row's other totals and its evidence are for that very spelling too.
   claim every row in result { row.has_totals_of(survey) }
   claim every index in 1..result.size { result[index - 1].visits >= result[index].visits }
 
   misses = misses_by_spelling(survey)
-  groups = survey.retries.group_by(retry => copy retry.correction)
+  groups = survey.retries.group_by(retry => copy retry.misspelling)
   var rows = List<CrossReference>()
-  for correction, retries in groups {
+  for misspelling, retries in groups {
     invariant every row in rows {
-      row.has_totals_of(survey) and is_supported(survey, row.correction())
+      row.has_totals_of(survey) and is_supported(survey, row.misspelling())
     }
 
     invariant every row in rows {
-      groups.has(row.correction()) and not _rest.has(row.correction())
+      groups.has(row.misspelling()) and not _rest.has(row.misspelling())
     }
 
-    invariant rows.all_distinct(row => row.correction())
+    invariant rows.all_distinct(row => row.misspelling())
     invariant every done, _ in groups {
       if not _rest.has(done) and is_supported(survey, done) {
-        any row in rows { row.correction() == done }
+        any row in rows { row.misspelling() == done }
       }
     }
 
-    prove identical(retries, retries_for(survey, correction))
+    prove identical(retries, retries_for(survey, misspelling))
     visits = Set.of(retries.map(retry => copy retry.visit)).size
-    prove visits == visits_behind(survey, correction)
+    prove visits == visits_behind(survey, misspelling)
     if visits < survey.policy.min_visits { continue }
 
-    Correction { spelling, headword } = correction
+    Misspelling { spelling, headword } = misspelling
     matches = survey.dictionary.matches(survey.speller.word(spelling))
     row = CrossReference {
       spelling,
@@ -79,7 +79,7 @@ pub fn ranked(survey: Survey) -> List<CrossReference> {
       evidence: latest_evidence(retries),
     }
 
-    prove identical(row.correction(), correction)
+    prove identical(row.misspelling(), misspelling)
     prove row.has_totals_of(survey)
     rows.push(row)
   }
@@ -124,23 +124,23 @@ fn latest_evidence(retries: [Retry]) -> List<Evidence> {
 pub spec fn is_suggested(survey: Survey, spelling: Text) -> Bool {
   opaque
   any retry in survey.retries {
-    retry.correction.spelling == spelling and is_supported(survey, retry.correction)
+    retry.misspelling.spelling == spelling and is_supported(survey, retry.misspelling)
   }
 }
 
-spec fn is_supported(survey: Survey, correction: Correction) -> Bool {
-  visits_behind(survey, correction) >= survey.policy.min_visits
+spec fn is_supported(survey: Survey, misspelling: Misspelling) -> Bool {
+  visits_behind(survey, misspelling) >= survey.policy.min_visits
 }
 
-pub spec fn CrossReference.correction(self) -> Correction {
-  Correction { spelling: @spelling, headword: @headword }
+pub spec fn CrossReference.misspelling(self) -> Misspelling {
+  Misspelling { spelling: @spelling, headword: @headword }
 }
 
 spec fn CrossReference.has_totals_of(self, survey: Survey) -> Bool {
   opaque
-  retries = retries_for(survey, @correction())
+  retries = retries_for(survey, @misspelling())
   not retries.is_empty()
-    and @visits == visits_behind(survey, @correction())
+    and @visits == visits_behind(survey, @misspelling())
     and @attempts == retries.size
     and @gave_up == survey.count_misses(@spelling)
     and are_drawn_from(@evidence, retries)
@@ -154,10 +154,10 @@ spec fn are_drawn_from(evidence: [Evidence], retries: [Retry]) -> Bool {
   }
 }
 
-pub spec fn visits_behind(survey: Survey, correction: Correction) -> Int {
-  SpecSet.of(retries_for(survey, correction).map(retry => retry.visit)).size()
+pub spec fn visits_behind(survey: Survey, misspelling: Misspelling) -> Int {
+  SpecSet.of(retries_for(survey, misspelling).map(retry => retry.visit)).size()
 }
 
-pub spec fn retries_for(survey: Survey, correction: Correction) -> List<Retry> {
-  survey.retries.filter(retry => retry.correction == correction)
+pub spec fn retries_for(survey: Survey, misspelling: Misspelling) -> List<Retry> {
+  survey.retries.filter(retry => retry.misspelling == misspelling)
 }

@@ -33,7 +33,7 @@ pub fn Decision.is_in_force(self, spelling: Str, is_headword: fn(Str) -> Bool) -
 // that name the new one.
 pub fn correct_refers(edit decisions: Decisions, move: Move, editor: Str, now: Moment) {
   claim every text: Text {
-    is_corrected(decisions.row(text), (old decisions).row(text), move, editor, now)
+    is_carried_over(decisions.row(text), (old decisions).row(text), move, editor, now)
   }
 
   Move { from, to, .. } = move
@@ -43,7 +43,7 @@ pub fn correct_refers(edit decisions: Decisions, move: Move, editor: Str, now: M
       if _rest.rows_left().has(text) {
         decisions.row(text) == before.row(text)
       } else {
-        is_corrected(decisions.row(text), before.row(text), move, editor, now)
+        is_carried_over(decisions.row(text), before.row(text), move, editor, now)
       }
     }
 
@@ -69,7 +69,7 @@ pub spec fn respelled(text: Text, from: Text, to: Text) -> Text {
 
 // A `refer` of the entry's own has `to` in place of `from`, and the correction's editor and time.
 // Any other decision reads as it did, and is marked if it names `to`.
-pub spec fn is_corrected(
+pub spec fn is_carried_over(
   after: Decided?,
   before: Decided?,
   move: Move,

@@ -15,7 +15,7 @@ pub type FormerSpellings = store.Table<Text, FormerSpelling>
 
 // Returns the entry that someone who opened this spelling at that time was reading.
 pub fn FormerSpelling.headword_at(self, at: Moment) -> Text {
-  claim result == @lead(at).headword
+  claim result == @target(at).headword
 
   @reuses.last_where(reuse => reuse.since <= at)?.headword else @headword
 }
@@ -25,13 +25,13 @@ fn FormerSpelling.has_stood_for(self, headword: Text) -> Bool {
 }
 
 fn FormerSpelling.follow(edit self, move: Move) {
-  claim every at: Moment { @lead(at) == (old self).lead(at).after(move) }
+  claim every at: Moment { @target(at) == (old self).target(at).after(move) }
 
   follow(edit @headword, edit @is_inherited, move)
   for edit reuse in @reuses { follow(edit reuse.headword, edit reuse.is_inherited, move) }
   prove @reuses.size == (old @reuses).size and every index, reuse in @reuses {
     reuse.since == (old @reuses)[index].since
-      and reuse.lead() == (old @reuses)[index].lead().after(move)
+      and reuse.target() == (old @reuses)[index].target().after(move)
   }
 }
 
@@ -48,7 +48,7 @@ fn follow(edit headword: Text, edit is_inherited: Bool, move: Move) {
 pub fn hand_over(edit former: FormerSpellings, move: Move) {
   claim every text: Text {
     every at: Moment {
-      lead_of(former, text, at) == lead_of(old former, text, at).after(move)
+      target_of(former, text, at) == target_of(old former, text, at).after(move)
     }
   }
 
@@ -67,7 +67,7 @@ pub fn hand_over(edit former: FormerSpellings, move: Move) {
       every at: Moment {
         _rest.rows_left().has(text)
           or not before.contents().has(text)
-          or lead_of(former, text, at) == lead_of(before, text, at).after(move)
+          or target_of(former, text, at) == target_of(before, text, at).after(move)
       }
     }
 
@@ -83,11 +83,11 @@ pub fn hand_over(edit former: FormerSpellings, move: Move) {
 pub fn reclaim(edit former: FormerSpellings, headword: Text, now: Moment) {
   claim every text: Text {
     every at: Moment {
-      lead_of(former, text, at)
+      target_of(former, text, at)
         == if text == headword and at >= now {
-          Lead { headword, is_inherited: false }
+          Target { headword, is_inherited: false }
         } else {
-          lead_of(old former, text, at)
+          target_of(old former, text, at)
         }
     }
   }
@@ -98,25 +98,25 @@ pub fn reclaim(edit former: FormerSpellings, headword: Text, now: Moment) {
 // The terms that the claims use.
 
 // The headword that an opening counts for, and its mark.
-pub spec data Lead { headword: Text, is_inherited: Bool }
+pub spec data Target { headword: Text, is_inherited: Bool }
 
-pub spec fn lead_of(former: FormerSpellings, text: Text, at: Moment) -> Lead {
-  spelling = former.row(text) else return Lead { headword: text, is_inherited: false }
-  spelling.lead(at)
+pub spec fn target_of(former: FormerSpellings, text: Text, at: Moment) -> Target {
+  spelling = former.row(text) else return Target { headword: text, is_inherited: false }
+  spelling.target(at)
 }
 
-spec fn FormerSpelling.lead(self, at: Moment) -> Lead {
+spec fn FormerSpelling.target(self, at: Moment) -> Target {
   index = @reuses.find_last_where(reuse => reuse.since <= at)
-    else return Lead { headword: @headword, is_inherited: @is_inherited }
-  @reuses[index].lead()
+    else return Target { headword: @headword, is_inherited: @is_inherited }
+  @reuses[index].target()
 }
 
-spec fn Reuse.lead(self) -> Lead { Lead { headword: @headword, is_inherited: @is_inherited } }
+spec fn Reuse.target(self) -> Target { Target { headword: @headword, is_inherited: @is_inherited } }
 
-spec fn Lead.after(self, move: Move) -> Lead {
+spec fn Target.after(self, move: Move) -> Target {
   if @headword == move.from and (move.is_first or not @is_inherited) {
-    Lead { headword: move.to, is_inherited: false }
+    Target { headword: move.to, is_inherited: false }
   } else {
-    Lead { headword: @headword, is_inherited: @is_inherited or @headword == move.to }
+    Target { headword: @headword, is_inherited: @is_inherited or @headword == move.to }
   }
 }

@@ -22,19 +22,21 @@ spec fn has_evidence(state: State, row: cross_references.CrossReference) -> Bool
   any visits: List<Text> {
     visits.size == row.visits
       and visits.all_distinct(visit => visit)
-      and every visit in visits { survey.is_stored_retry(state, visit, row.correction()) }
+      and every visit in visits { survey.is_stored_retry(state, visit, row.misspelling()) }
   }
 }
 
 proof fn name_visits(state: State, gathered: Survey, row: cross_references.CrossReference) {
   require gathered.is_backed_by(state),
-    row.visits == cross_references.visits_behind(gathered, row.correction())
+    row.visits == cross_references.visits_behind(gathered, row.misspelling())
   claim has_evidence(state, row)
 
-  spec retries = cross_references.retries_for(gathered, row.correction())
+  spec retries = cross_references.retries_for(gathered, row.misspelling())
   spec visits = SpecSet.of(retries.map(retry => retry.visit)).keys()
   prove visits.size == row.visits and visits.all_distinct(visit => visit)
-  prove every retry in retries { survey.is_stored_retry(state, retry.visit, row.correction()) }
+  prove every retry in retries {
+    survey.is_stored_retry(state, retry.visit, row.misspelling())
+  }
 }
 
 // Someone failed to find each missing word and each of its spellings, and none is a headword, or

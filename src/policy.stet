@@ -18,7 +18,7 @@ pub data Policy is Json {
   // A doubled vowel is a long one, and any other letter a single one.
   doubled_letters: Bool = true,
   endings: Endings = usual_endings,  // A word matches itself with any of these added.
-  typos: Bool = true,                // A retry may correct one slip of the fingers.
+  typos: Bool = true,                // A retry may mend one slip of the fingers.
   retry_seconds: RetrySeconds = 60,
   min_visits: SeveralVisits = 3,  // how many visits a cross-reference needs
 }

@@ -64,7 +64,7 @@ table Finished | steps: Str               | left: Str   | row: Str {
   missing      | "rorohiko?"              | "rorohiko"  | "missing rorohiko 3/3"
   doubled_end  | "kereruu?"               | "kereruu"   | "missing kereruu 3/3"
   unconfirmed  | "kaakaa?"                | "kaakaa"    | "unconfirmed kaakaa 3"
-  corrected    | "whanau? whānau >whānau" | "whānau"    | "whanau>whānau 3/3"
+  mended       | "whanau? whānau >whānau" | "whānau"    | "whanau>whānau 3/3"
   settled_for  | "tikitiki? tiki >tiki"   | "tiki"      | "missing tikitiki 3/3"
   respelled    | "marai? marae"           | "marae"     | "unconfirmed marai 3"
   translated   | "cofee? coffee"          | "coffee"    | "unconfirmed cofee 3"

@@ -3,7 +3,7 @@
 import server/saved_state { Tx }
 import server/store
 import ./access { editor_role }
-import ./decision { Decided, Decision, Decisions, correct_refers, is_corrected, respelled }
+import ./decision { Decided, Decision, Decisions, correct_refers, is_carried_over, respelled }
 import ./event { Action, Event }
 import ./former_spelling { FormerSpellings }
 import ./move { Move }
@@ -148,7 +148,7 @@ pub fn State.correct_headword(edit self, from: Text, to: Text, editor: Str, now:
       if text == from and expected.is_first {
         @decisions.row(text) is none
       } else {
-        is_corrected(@decisions.row(text), (old @decisions).row(text), expected, editor, now)
+        is_carried_over(@decisions.row(text), (old @decisions).row(text), expected, editor, now)
       }
     }
   }
@@ -348,13 +348,13 @@ pub fn State.events_of(self, visit: Str) -> List<Event> {
   claim every event: Event { result.has(event) == @shows_event(visit, event) }
 
   rows = @events.all().under(visit).to_list()
-  events = rows.map(((key, action)) => @corrected(Event { at: key.1, action }))
+  events = rows.map(((key, action)) => @as_spelled_now(Event { at: key.1, action }))
   prove every (key, action) in rows { key.0 == visit and @events.row(key) == action }
 
   events
 }
 
-fn State.corrected(self, take event: Event) -> Event {
+fn State.as_spelled_now(self, take event: Event) -> Event {
   claim result == @shown(old event)
 
   :opened(spelling) = event.action else return event
@@ -416,8 +416,8 @@ spec fn State.owns_redirect(self, spelling: Text, headword: Text) -> Bool {
 
 // An opening of that spelling at that time counts for the entry, which didn't inherit it.
 spec fn State.owns_opening(self, spelling: Text, at: Moment, headword: Text) -> Bool {
-  lead = former_spelling.lead_of(@former_spellings, spelling, at)
-  lead.headword == headword and not (@is_corrected(headword) and lead.is_inherited)
+  target = former_spelling.target_of(@former_spellings, spelling, at)
+  target.headword == headword and not (@is_corrected(headword) and target.is_inherited)
 }
 
 spec fn State.allows(self, spelling: Text, change: Decision?) -> Bool {
@@ -451,7 +451,7 @@ pub spec fn State.has_event(self, visit: Text, event: Event) -> Bool {
 
 // How the entry that had this spelling at that time is spelled now.
 pub spec fn State.entry_opened(self, spelling: Text, at: Moment) -> Text {
-  former_spelling.lead_of(@former_spellings, spelling, at).headword
+  former_spelling.target_of(@former_spellings, spelling, at).headword
 }
 
 // What the lists take an event for. A search stays as it was typed.

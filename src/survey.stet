@@ -8,13 +8,13 @@ import ./period { Period }
 import ./policy { Policy }
 import ./spelling { Speller, Word }
 import ./state { State }
-import ./verdict { Correction, Verdict, judge }
+import ./verdict { Misspelling, Verdict, judge }
 
 // An attempt that didn't find its word.
 pub data Miss { visit: Text, at: Moment, word: Word, opened_instead: Text? }
 
 // An attempt that found its word under another spelling.
-pub data Retry { visit: Text, at: Moment, correction: Correction, found_by: Text, searches: Int }
+pub data Retry { visit: Text, at: Moment, misspelling: Misspelling, found_by: Text, searches: Int }
 
 pub data Survey {
   period: Period,
@@ -111,10 +111,10 @@ fn Survey.add_attempt(edit self, visit: Str, at: Moment, attempt: Attempt, opene
     :missing(word) | :unconfirmed(word) if @dictionary.dismisses(word.text) => {}
     :missing(word) => @missing.push(Miss { visit, at, word, opened_instead })
     :unconfirmed(word) => @unconfirmed.push(Miss { visit, at, word, opened_instead })
-    :corrected(corrections) => for correction in corrections {
-      if @dictionary.dismisses(correction.spelling) { continue }
+    :misspelled(misspellings) => for misspelling in misspellings {
+      if @dictionary.dismisses(misspelling.spelling) { continue }
       found_by = attempt.last_search().word.text
-      @retries.push(Retry { visit, at, correction, found_by, searches: attempt.searches.size })
+      @retries.push(Retry { visit, at, misspelling, found_by, searches: attempt.searches.size })
     }
   }
 }

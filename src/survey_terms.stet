@@ -19,7 +19,7 @@ pub spec fn Survey.is_backed_by(self, state: State) -> Bool {
         and @period.has(miss.at)
     })
     and every retry in @retries {
-      is_stored_retry(state, retry.visit, retry.correction) and @period.has(retry.at)
+      is_stored_retry(state, retry.visit, retry.misspelling) and @period.has(retry.at)
     }
 }
 
@@ -32,14 +32,14 @@ pub spec fn is_stored_miss(state: State, visit: Text, text: Text) -> Bool {
 
 // The visit also opened just that entry, under the spelling that it had then. It's a headword, and
 // the failed spelling isn't to be written.
-pub spec fn is_stored_retry(state: State, visit: Text, correction: Correction) -> Bool {
-  is_stored_miss(state, visit, correction.spelling)
-    and not state.is_to_write(correction.spelling)
-    and state.has_headword(correction.headword)
+pub spec fn is_stored_retry(state: State, visit: Text, misspelling: Misspelling) -> Bool {
+  is_stored_miss(state, visit, misspelling.spelling)
+    and not state.is_to_write(misspelling.spelling)
+    and state.has_headword(misspelling.headword)
     and any event: Event {
       state.has_event(visit, event)
         and event.action is :opened(spelling)
-        and state.entry_opened(spelling, event.at) == correction.headword
+        and state.entry_opened(spelling, event.at) == misspelling.headword
     }
 }
 
@@ -66,7 +66,7 @@ spec fn Survey.is_miss_in(self, miss: Miss, visit: Text, events: [Event]) -> Boo
 }
 
 spec fn Survey.is_retry_in(self, retry: Retry, visit: Text, events: [Event]) -> Bool {
-  Correction { spelling, headword } = retry.correction
+  Misspelling { spelling, headword } = retry.misspelling
   retry.visit == visit
     and @period.has(retry.at)
     and not @dictionary.has(spelling)
@@ -78,14 +78,14 @@ spec fn Survey.is_retry_in(self, retry: Retry, visit: Text, events: [Event]) -> 
 }
 
 // What an attempt can be counted as.
-type Finding = missing(Text) | unconfirmed(Text) | corrected(Correction)
+type Finding = missing(Text) | unconfirmed(Text) | misspelled(Misspelling)
 
 spec fn Survey.count(self, visit: Text, finding: Finding) -> Int {
   match finding {
     :missing(text) => @missing.count(miss => miss.visit == visit and miss.word.text == text)
     :unconfirmed(text) => @unconfirmed.count(miss => miss.visit == visit and miss.word.text == text)
-    :corrected(correction) =>
-      @retries.count(retry => retry.visit == visit and retry.correction == correction)
+    :misspelled(misspelling) =>
+      @retries.count(retry => retry.visit == visit and retry.misspelling == misspelling)
   }
 }
 
@@ -98,7 +98,7 @@ spec fn counts_for(
 ) -> Bool {
   has_finding(verdict_on(attempt, dictionary, speller), finding) and match finding {
     :missing(text) | :unconfirmed(text) => not dictionary.dismisses(text)
-    :corrected(correction) => not dictionary.dismisses(correction.spelling)
+    :misspelled(misspelling) => not dictionary.dismisses(misspelling.spelling)
   }
 }
 
@@ -106,7 +106,7 @@ spec fn has_finding(verdict: Verdict?, finding: Finding) -> Bool {
   match finding {
     :missing(text) => verdict is some(:missing(word)) and word.text == text
     :unconfirmed(text) => verdict is some(:unconfirmed(word)) and word.text == text
-    :corrected(correction) => verdict is some(:corrected(found)) and found.has(correction)
+    :misspelled(misspelling) => verdict is some(:misspelled(found)) and found.has(misspelling)
   }
 }
 

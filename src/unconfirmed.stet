@@ -18,7 +18,7 @@ pub data Unconfirmed {
 type Sightings { misses: List<Miss> = [], retries: List<Retry> = [] }
 
 pub fn ranked(survey: Survey) -> List<Unconfirmed> {
-  // A spelling has one row if an attempt left it unconfirmed or corrected it, until it's suggested.
+  // A spelling has one row if an attempt left it unconfirmed or mended it, until it's suggested.
   claim every text: Text {
     (any row in result { row.spelling == text })
       == (is_doubtful(survey, text) and not cross_references.is_suggested(survey, text))
@@ -29,7 +29,7 @@ pub fn ranked(survey: Survey) -> List<Unconfirmed> {
   // It only ever led to a headword that a retry arrived at.
   claim every row in result {
     every lead in row.led_to {
-      any retry in survey.retries { retry.correction.headword == lead.headword }
+      any retry in survey.retries { retry.misspelling.headword == lead.headword }
     }
   }
 
@@ -52,7 +52,7 @@ pub fn ranked(survey: Survey) -> List<Unconfirmed> {
   prove rows.all_distinct(row => row.spelling)
   prove every row in rows {
     every lead in row.led_to {
-      any retry in survey.retries { retry.correction.headword == lead.headword }
+      any retry in survey.retries { retry.misspelling.headword == lead.headword }
     }
   } by {
     leads_come_from_retries(row, survey)
@@ -81,7 +81,7 @@ fn sightings_by_spelling(survey: Survey) -> Map<Text, Sightings> {
       holds(by_spelling, text, survey.unconfirmed, survey.retries[..done], [])
     }
 
-    by_spelling.get_or_insert(retry.correction.spelling, Sightings {}).retries.push(retry)
+    by_spelling.get_or_insert(retry.misspelling.spelling, Sightings {}).retries.push(retry)
   }
 
   // A typo is judged missing for those who never mended it, but they still gave up on it.
@@ -113,7 +113,7 @@ fn Sightings.summarize(self, spelling: Str, survey: Survey) -> Unconfirmed {
 fn leads(retries: [Retry]) -> List<Lead> {
   claim every lead in result { lead.adds_up(retries) }
 
-  var found = retries.group_by(retry => copy retry.correction.headword).map((headword, behind) => {
+  var found = retries.group_by(retry => copy retry.misspelling.headword).map((headword, behind) => {
     Lead { headword, visits: Set.of(behind.map(retry => copy retry.visit)).size }
   })
 
@@ -136,7 +136,7 @@ spec fn misses_of(survey: Survey, text: Text) -> List<Miss> {
 }
 
 spec fn retries_of(survey: Survey, text: Text) -> List<Retry> {
-  survey.retries.filter(retry => retry.correction.spelling == text)
+  survey.retries.filter(retry => retry.misspelling.spelling == text)
 }
 
 spec fn Unconfirmed.adds_up(self, misses: [Miss], retries: [Retry]) -> Bool {
@@ -148,7 +148,7 @@ spec fn Unconfirmed.adds_up(self, misses: [Miss], retries: [Retry]) -> Bool {
 }
 
 spec fn Lead.adds_up(self, retries: [Retry]) -> Bool {
-  behind = retries.filter(retry => retry.correction.headword == @headword)
+  behind = retries.filter(retry => retry.misspelling.headword == @headword)
   not behind.is_empty() and @visits == Set.of(behind.map(retry => retry.visit)).size
 }
 
@@ -160,17 +160,17 @@ spec fn holds(
   retries: [Retry],
   missing: [Miss],
 ) -> Bool {
-  corrected = retries.filter(retry => retry.correction.spelling == text)
-  is_seen = not spelled(unconfirmed, text).is_empty() or not corrected.is_empty()
+  mended = retries.filter(retry => retry.misspelling.spelling == text)
+  is_seen = not spelled(unconfirmed, text).is_empty() or not mended.is_empty()
   sightings = by_spelling.get(text) else return not is_seen
   is_seen
     and identical(sightings.misses, spelled(unconfirmed, text) + spelled(missing, text))
-    and identical(sightings.retries, corrected)
+    and identical(sightings.retries, mended)
 }
 
 proof fn leads_come_from_retries(row: Unconfirmed, survey: Survey) {
   require row.adds_up(misses_of(survey, row.spelling), retries_of(survey, row.spelling))
   claim every lead in row.led_to {
-    any retry in survey.retries { retry.correction.headword == lead.headword }
+    any retry in survey.retries { retry.misspelling.headword == lead.headword }
   }
 }

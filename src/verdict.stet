@@ -4,17 +4,17 @@ import ./dictionary { Dictionary }
 import ./spelling { Speller, Word }
 
 // A spelling that failed, and the entry that its retry led to.
-pub data Correction { spelling: Text, headword: Text }
+pub data Misspelling { spelling: Text, headword: Text }
 
 // An attempt has just one verdict, however many searches it took.
 pub type Verdict =
   | settled  // Nothing failed, or the word has since been written.
-  | corrected(List<Correction>)
+  | misspelled(List<Misspelling>)
   | unconfirmed(Word)  // It looks like something we have, but the visitor didn't open that.
   | missing(Word)
 
-pub spec fn Verdict.corrections(self) -> List<Correction> {
-  if self is :corrected(found) { found } else { [] }
+pub spec fn Verdict.misspellings(self) -> List<Misspelling> {
+  if self is :misspelled(found) { found } else { [] }
 }
 
 pub fn judge(attempt: Attempt, dictionary: Dictionary, speller: Speller) -> Verdict {
@@ -26,23 +26,25 @@ pub fn judge(attempt: Attempt, dictionary: Dictionary, speller: Speller) -> Verd
   }
 
   // Only a search that failed, and wasn't half typed, is evidence for a cross-reference.
-  claim if result is :corrected(found) {
-    every correction in found { failed_whole(correction.spelling, attempt) }
+  claim if result is :misspelled(found) {
+    every misspelling in found { failed_whole(misspelling.spelling, attempt) }
   }
 
   // No headword is taken for a misspelling, and only the very entry that was opened gets credit.
-  claim if result is :corrected(found) {
-    every correction in found {
-      not dictionary.has(correction.spelling)
-        and dictionary.has(correction.headword)
-        and attempt.opened.has(correction.headword)
+  claim if result is :misspelled(found) {
+    every misspelling in found {
+      not dictionary.has(misspelling.spelling)
+        and dictionary.has(misspelling.headword)
+        and attempt.opened.has(misspelling.headword)
     }
   }
 
   // An attempt at words to write counts for the last of them, and no other verdict names one.
   claim if last_to_write(attempt, dictionary) is some(word) { result == :missing(word) }
   claim if result is :unconfirmed(word) { not dictionary.is_to_write(word.text) }
-  claim every correction in result.corrections() { not dictionary.is_to_write(correction.spelling) }
+  claim every misspelling in result.misspellings() {
+    not dictionary.is_to_write(misspelling.spelling)
+  }
 
   // In any other attempt, a successful retry is never overlooked.
   claim every search in attempt.searches {
@@ -51,20 +53,20 @@ pub fn judge(attempt: Attempt, dictionary: Dictionary, speller: Speller) -> Verd
           and is_unanswered(search, attempt)
           and not dictionary.has(search.word.text)
           and dictionary.has(headword) {
-        gives_credit(result.corrections(), search.word, speller.word(headword), attempt, speller)
+        gives_credit(result.misspellings(), search.word, speller.word(headword), attempt, speller)
       }
     }
   }
 
   // An unlike entry gets credit only if a like search found it. No evidence is given twice.
-  claim if result is :corrected(found) {
+  claim if result is :misspelled(found) {
     not found.is_empty()
-      and found.all_distinct(correction => correction)
-      and every correction in found {
+      and found.all_distinct(misspelling => misspelling)
+      and every misspelling in found {
         any search in attempt.searches {
-          search.word.text == correction.spelling
+          search.word.text == misspelling.spelling
             and is_unanswered(search, attempt)
-            and (speller.are_alike(search.word, speller.word(correction.headword))
+            and (speller.are_alike(search.word, speller.word(misspelling.headword))
               or is_respelling(attempt.last_search(), search.word, attempt, speller))
         }
       }
@@ -73,7 +75,7 @@ pub fn judge(attempt: Attempt, dictionary: Dictionary, speller: Speller) -> Verd
   // Any other attempt counts for its last miss, unless we have that word. It's missing unless it
   // resembles a headword, or a search that worked.
   claim last_to_write(attempt, dictionary) is not none or match result {
-    :corrected(_) => true
+    :misspelled(_) => true
     :settled => if last_miss(attempt) is some(word) { dictionary.has(word.text) } else { true }
     :missing(word) => last_miss(attempt) == word
       and dictionary.matches(word).is_empty()
@@ -88,8 +90,8 @@ pub fn judge(attempt: Attempt, dictionary: Dictionary, speller: Speller) -> Verd
     return :missing(wanted.word)
   }
 
-  corrections = find_corrections(attempt, misses, dictionary, speller)
-  if not corrections.is_empty() { return :corrected(corrections) }
+  misspellings = find_misspellings(attempt, misses, dictionary, speller)
+  if not misspellings.is_empty() { return :misspelled(misspellings) }
 
   // The last try is the likeliest to have had its slips mended.
   miss = misses.last() else return :settled
@@ -162,27 +164,27 @@ spec fn is_respelling(retry: Search, word: Word, attempt: Attempt, speller: Spel
 
 // A spelling is evidence for a like entry. If a like search worked, it's evidence for some entry.
 spec fn gives_credit(
-  found: [Correction],
+  found: [Misspelling],
   word: Word,
   entry: Word,
   attempt: Attempt,
   speller: Speller,
 ) -> Bool {
   (not speller.are_alike(word, entry)
-      or found.has(Correction { spelling: word.text, headword: entry.text }))
+      or found.has(Misspelling { spelling: word.text, headword: entry.text }))
     and (not is_respelling(attempt.last_search(), word, attempt, speller)
-      or any correction in found { correction.spelling == word.text })
+      or any misspelling in found { misspelling.spelling == word.text })
 }
 
-// The correction goes from one of the misses to an opened headword that it's evidence for.
+// The misspelling goes from one of the misses to an opened headword that it's evidence for.
 spec fn is_earned(
-  correction: Correction,
+  misspelling: Misspelling,
   misses: [Search],
   attempt: Attempt,
   dictionary: Dictionary,
   speller: Speller,
 ) -> Bool {
-  Correction { spelling, headword } = correction
+  Misspelling { spelling, headword } = misspelling
   not dictionary.has(spelling)
     and dictionary.has(headword)
     and attempt.opened.has(headword)
@@ -231,15 +233,15 @@ fn worked(retry: Search, attempt: Attempt) -> Bool {
   retry.has_results and not attempt.is_half_typed(retry)
 }
 
-fn find_corrections(
+fn find_misspellings(
   attempt: Attempt,
   misses: [Search],
   dictionary: Dictionary,
   speller: Speller,
-) -> List<Correction> {
+) -> List<Misspelling> {
   // Trying the same spelling again adds no evidence.
-  claim result.all_distinct(correction => correction)
-  claim every correction in result { is_earned(correction, misses, attempt, dictionary, speller) }
+  claim result.all_distinct(misspelling => misspelling)
+  claim every misspelling in result { is_earned(misspelling, misses, attempt, dictionary, speller) }
   claim every search in misses {
     every headword in attempt.opened {
       if not dictionary.has(search.word.text) and dictionary.has(headword) {
@@ -253,20 +255,20 @@ fn find_corrections(
   found_by = attempt.last_search()
   is_found_whole = worked(found_by, attempt)
 
-  var corrections = Set<Correction>()
+  var misspellings = Set<Misspelling>()
   prove every headword in attempt.opened {
     if dictionary.has(headword) { entries.has(speller.word(headword)) }
   }
 
   for done, search in misses {
-    invariant every correction in corrections {
-      is_earned(correction, misses, attempt, dictionary, speller)
+    invariant every misspelling in misspellings {
+      is_earned(misspelling, misses, attempt, dictionary, speller)
     }
 
     invariant every earlier in misses[..done] {
       every entry in entries {
         if not dictionary.has(earlier.word.text) {
-          gives_credit(corrections.keys(), earlier.word, entry, attempt, speller)
+          gives_credit(misspellings.keys(), earlier.word, entry, attempt, speller)
         }
       }
     }
@@ -286,32 +288,38 @@ fn find_corrections(
     }
 
     prove every entry in meant {
-      is_earned(Correction { spelling, headword: entry.text }, misses, attempt, dictionary, speller)
+      is_earned(
+        Misspelling { spelling, headword: entry.text },
+        misses,
+        attempt,
+        dictionary,
+        speller,
+      )
     }
 
-    spec before = corrections.keys()
+    spec before = misspellings.keys()
     for count, entry in meant {
-      invariant every correction in corrections {
-        is_earned(correction, misses, attempt, dictionary, speller)
+      invariant every misspelling in misspellings {
+        is_earned(misspelling, misses, attempt, dictionary, speller)
       }
 
-      invariant every correction in before { corrections.keys().has(correction) }
+      invariant every misspelling in before { misspellings.keys().has(misspelling) }
       invariant every credited in meant[..count] {
-        corrections.keys().has(Correction { spelling, headword: credited.text })
+        misspellings.keys().has(Misspelling { spelling, headword: credited.text })
       }
 
-      spec so_far = corrections
-      _ = corrections.add(Correction { spelling, headword: entry.text })
-      prove corrections.keys().has(Correction { spelling, headword: entry.text })
-      prove every correction in so_far.keys() { corrections.keys().has(correction) }
+      spec so_far = misspellings
+      _ = misspellings.add(Misspelling { spelling, headword: entry.text })
+      prove misspellings.keys().has(Misspelling { spelling, headword: entry.text })
+      prove every misspelling in so_far.keys() { misspellings.keys().has(misspelling) }
     }
 
     prove meant.is_empty()
-      or corrections.keys().has(Correction { spelling, headword: meant[0].text })
+      or misspellings.keys().has(Misspelling { spelling, headword: meant[0].text })
     prove every entry in entries {
-      gives_credit(corrections.keys(), search.word, entry, attempt, speller)
+      gives_credit(misspellings.keys(), search.word, entry, attempt, speller)
     }
   }
 
-  corrections.keys()
+  misspellings.keys()
 }

@@ -13,7 +13,7 @@ fn judged(steps: Str, to_write: [Str] = []) -> Text {
   expect linked.size == 1
   match judge(linked[0], dictionary, speller) {
     :settled => "settled"
-    :corrected(found) => found.map(pair => "{pair.spelling}>{pair.headword}").join(" ")
+    :misspelled(found) => found.map(pair => "{pair.spelling}>{pair.headword}").join(" ")
     :unconfirmed(word) => "unconfirmed {word.text}"
     :missing(word) => "missing {word.text}"
   }
@@ -30,7 +30,7 @@ test "a half-typed beginning is neither missing nor a misspelling" {
   expect judged("wha? whana? whānau >whānau") == "settled"
 }
 
-test "a successful retry corrects each spelling once" {
+test "a successful retry is evidence once for each spelling" {
   expect judged("whanau? whaanau? whanau? whānau >whānau") == "whanau>whānau whaanau>whānau"
   expect judged("kōrerotia? kōrero >kōrero") == "kōrerotia>kōrero"
   expect judged("whnaau? whānau >whānau") == "whnaau>whānau"
