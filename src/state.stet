@@ -7,10 +7,9 @@ part state/events, state/event_terms
 import server/saved_state { Tx }
 import server/store
 import ./access { editor_role }
-import ./decision { Decided, Decision, Decisions, correct_refers, is_carried_over, respelled }
+import ./decision { Decided, Decision, Decisions }
 import ./event { Action, Event }
-import ./former_spelling { FormerSpellings }
-import ./move { Move }
+import ./former_spelling { FormerSpelling, FormerSpellings, Target, target_of }
 import ./period { Period }
 import ./policy { Policy }
 

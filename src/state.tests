@@ -85,7 +85,7 @@ test "the rules refuse a change to the dictionary that isn't an editor's" {
   match each(0..3) {
     0 => after.policy.typos = false
     1 => after.headwords.insert("kai", Headword { added_at: Moment.epoch() })
-    else => former_spelling.hand_over(edit after.former_spellings, Move {
+    else => correct_openings(edit after.former_spellings, Correction {
       from: "ropu",
       to: "rōpū",
       is_first: true,
