@@ -2,9 +2,10 @@
 import ./beginnings { Beginnings, is_shortened }
 import ./event { Event }
 import ./in_place
-import ./linking { Visit, aim_of, is_only_passed, is_retry_of, know_what_they_follow }
+import ./linking { Visit, aim_of, is_passed, is_retry_of }
 import ./lookahead { Lookahead }
 import ./retyping
+import ./rubbing_out { passed_of }
 import ./spelling { Speller, Word }
 
 // Someone who opens more entries than this from one search is browsing.
@@ -15,6 +16,7 @@ pub data Search {
   word: Word,
   has_results: Bool,
   is_midway: Bool,  // One character had been rubbed out, and the next search filled its place.
+  is_remnant: Bool,  // It was reached by rubbing out (rubbing_out.stet).
   position: ProofOnly<Int>,  // among its visit's events
 }
 
@@ -28,7 +30,6 @@ fn Search.is_half_of(self, longer: Word) -> Bool {
 pub type Attempt {
   pub readonly searches: List<Search>,
   pub readonly opened: List<Text> = [],  // the headwords that were opened from the last search
-  pub readonly follows: Text,            // the visit's search before these, or "" if there was none
 
   // What a retry is compared with. It isn't always the last search, or rubbing out "rorohiko" down
   // to "r" and typing "runga" would chain two different words together.
@@ -40,39 +41,23 @@ pub type Attempt {
   claim @searches.last() is some(last)
     and (last.word == @aim or last.word.is_beginning_of(@aim) or last.is_midway)
 
-fn Attempt.new(search: Search, follows: Str) -> Attempt {
-  Attempt { searches: [search], follows, aim: search.word }
-}
+fn Attempt.new(search: Search) -> Attempt { Attempt { searches: [search], aim: search.word } }
 
 pub fn Attempt.last_search(self) -> read Search { @searches[@searches.size - 1] }
 
-// Returns the search that the visitor ended on, before any rubbing out.
+// Returns the search that the visitor ended on, before any rubbing out. The first stands even if
+// it was passed, since the word that it's left from is no part of this attempt.
 pub fn Attempt.last_typed(self) -> read Search {
   claim @is_half_typed(@last_search()) or result == @last_search()
   claim any index in 0..@searches.size {
-    result == @searches[index] and not is_only_passed(@searches, index)
+    result == @searches[index] and (index == 0 or not is_passed(@searches, index))
   }
 
-  // A search that's reached by rubbing out stands only until it's rubbed out further.
-  var typed = 0, before_rubbing = 0, is_rubbing = false
+  passed = passed_of(@searches)
+  var typed = 0
   for index, search in @searches {
-    invariant typed <= max(index - 1, 0) and before_rubbing <= typed
-    invariant is_rubbing == (index > 0 and linking.is_rubbed_down_to(@searches, index - 1))
-    invariant not is_only_passed(@searches, before_rubbing)
-    invariant typed == before_rubbing
-      or (is_rubbing
-        and every at in typed..index { @searches[at].word.text == @searches[typed].word.text })
-
-    previous = @searches[max(index - 1, 0)].word.text
-    if is_shortened(previous, search.word.text) {
-      typed = before_rubbing
-      is_rubbing = true
-    } else if previous != search.word.text {
-      is_rubbing = false
-    }
-
-    if not search.is_midway and not search.is_half_of(@searches[typed].word) { typed = index }
-    if not is_rubbing { before_rubbing = typed }
+    if passed[index] or search.is_midway or search.is_half_of(@searches[typed].word) { continue }
+    typed = index
   }
 
   @searches[typed]
@@ -83,7 +68,7 @@ pub fn Attempt.last_typed(self) -> read Search {
 pub fn Attempt.is_half_typed(self, search: Search) -> Bool {
   search.is_midway
     or @searches.any(other => search.is_half_of(other.word))
-    or (not search.has_results and @left_over() == search.word.text)
+    or (not search.has_results and @first_if_passed() == search.word.text)
 }
 
 // Asking `is_half_typed` of each search would take seconds for the longest attempts.
@@ -95,7 +80,7 @@ pub fn Attempt.whole_failures(self) -> List<Search> {
 
   texts = Beginnings(@searches.map(search => search.word.text[..]))
   keys = Beginnings(@searches.map(search => search.word.key[..]))
-  left_over = @left_over()
+  passed = @first_if_passed()
   prove every search in @searches {
     texts.has(search.word.text)
       == any other in @searches { is_shortened(other.word.text, search.word.text) }
@@ -111,17 +96,14 @@ pub fn Attempt.whole_failures(self) -> List<Search> {
       and not search.is_midway
       and not texts.has(search.word.text)
       and not keys.has(search.word.key)
-      and left_over != search.word.text
+      and passed != search.word.text
   })
 }
 
 // An entry or a pause ends an attempt, but its word stays in the site's box. Rubbing that out
-// begins the next attempt with a piece of it. Someone who stops at the piece may have wanted it.
-fn Attempt.left_over(self) -> Str? {
-  piece = @searches[0].word.text
-  if not is_shortened(@follows, piece) { return none }
-  next = try @searches.first_where(other => other.word.text != piece)
-  if is_shortened(piece, next.word.text) { piece } else { none }
+// begins the next attempt with a remnant, which no longer search there shows to be half typed.
+fn Attempt.first_if_passed(self) -> Str? {
+  if passed_of(@searches)[0] { @searches[0].word.text } else { none }
 }
 
 // Returns whether the visitor still had nothing, and hadn't yet given up, at that time.
@@ -213,8 +195,6 @@ fn link_words(events: [Event], words: [Word], speller: Speller, window: Duration
     invariant every attempt in attempts { visit.has_run(attempt.searches) }
     invariant every attempt in attempts { visit.has_entries(attempt, index) }
 
-    invariant know_what_they_follow(attempts)
-
     // The prover finds this one by itself, but it's half of what linking promises.
     invariant every attempt in attempts { visit.is_chain(attempt.searches) }
     invariant every i in 1..attempts.size {
@@ -241,6 +221,7 @@ fn link_words(events: [Event], words: [Word], speller: Speller, window: Duration
           word: words[index],
           has_results: results > 0,
           is_midway: in_place.is_midway(events, words, index, speller, window),
+          is_remnant: lookahead.outlines[index].is_remnant,
           position: proof_only(index),
         }
 
@@ -274,20 +255,15 @@ fn link_words(events: [Event], words: [Word], speller: Speller, window: Duration
         }
 
         prove if is_retry { visit.may_follow(attempts[latest].searches, search) }
-        if is_retry {
-          attempts[latest].add_retry(search)
-        } else {
-          follows: Text = if latest >= 0 { attempts[latest].last_search().word.text } else { "" }
-          attempts.push(Attempt(search, follows))
-        }
+        if is_retry { attempts[latest].add_retry(search) } else { attempts.push(Attempt(search)) }
 
         spec searches = attempts[attempts.size - 1].searches
         prove linking.is_typed_out(searches, searches.size - 1)
           == (attempts[attempts.size - 1].aim.text == words[index].text)
 
         // What's left of a word that's being rubbed out resembles too many others to be followed.
-        is_left_over = is_retry and lookahead.outlines[index].is_remnant
-        if attempts[attempts.size - 1].aim.text == words[index].text and not is_left_over {
+        may_be_retyped = not is_retry or not lookahead.outlines[index].is_remnant
+        if attempts[attempts.size - 1].aim.text == words[index].text and may_be_retyped {
           end = retyping.find_end(events, words, lookahead, index, speller, window)
           retyped_until = max(retyped_until, end)
         }

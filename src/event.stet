@@ -12,6 +12,8 @@ pub data Event { at: Moment, action: Action }
 
 pub fn Event.is_search(self) -> Bool { @action is :searched(_, _) }
 
+pub fn Event.has_results(self) -> Bool { @action is :searched(_, results) and results > 0 }
+
 pub spec fn Event.is_failure_of(self, text: Text) -> Bool {
   @action is :searched(query, results) and query == text and results <= 0
 }

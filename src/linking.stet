@@ -16,7 +16,6 @@ pub spec fn Visit.is_linked_as(self, linked: [Attempt]) -> Bool {
     and (every attempt in linked {
       @has_run(attempt.searches) and @has_entries(attempt, @events.size)
     })
-    and know_what_they_follow(linked)
     // A search joins an attempt only if it's a quick retry, or on the way to one.
     and (every attempt in linked { @is_chain(attempt.searches) })
     // A beginning is never cut off from the longer search that would show it to be half typed.
@@ -57,16 +56,6 @@ pub spec fn Visit.starts_with(self, whole: Int, start: Int) -> Bool {
   @words.get(whole) is some(word) and @words.get(start) is some(other) and word.starts_with(other)
 }
 
-// The text was reached by rubbing out the search before, or repeats a search that was.
-pub spec fn Visit.is_remnant(self, at: Int) -> Bool {
-  decreases max(at + 1, 0)
-
-  word = @words.get(at) else return false
-  before = @words.get(@search_before(at)) else return false
-  before.text.starts_with(word.text)
-    and (before.text != word.text or @is_remnant(@search_before(at)))
-}
-
 // The visitor has quickly rubbed out one character, and then types one there for a like spelling.
 pub spec fn Visit.is_midway(self, at: Int) -> Bool {
   @events.size == @words.size
@@ -77,6 +66,29 @@ pub spec fn Visit.is_midway(self, at: Int) -> Bool {
     and @is_quick(at + 1)
     and in_place.is_change(@words[at - 1].text, @words[at].text, @words[at + 1].text)
     and @speller.are_alike(@words[at - 1], @words[at + 1])
+}
+
+// Rubbing out, which rubbing_out.stet gives examples of
+
+// The text shortens the search before, or repeats a remnant with no pause or entry in between.
+pub spec fn Visit.is_remnant(self, at: Int) -> Bool {
+  decreases max(at + 1, 0)
+
+  word = @words.get(at) else return false
+  before = @words.get(@search_before(at)) else return false
+  if before.text != word.text { return before.text.starts_with(word.text) }
+  @is_quick(at) and not @ends_attempt(at - 1) and @is_remnant(@search_before(at))
+}
+
+// The search is a remnant, and the next of these that's different shortens it.
+pub spec fn is_passed(searches: [Search], index: Int) -> Bool {
+  search = searches.get(index) else return false
+  text = search.word.text
+  search.is_remnant and any after in index + 1..searches.size {
+    text.starts_with(searches[after].word.text)
+      and searches[after].word.text != text
+      and every at in index..after { searches[at].word.text == text }
+  }
 }
 
 // Retyping
@@ -177,17 +189,6 @@ spec fn end_of(linked: [Attempt], count: Int) -> Int {
   if linked.get(count - 1) is some(attempt) { attempt.last_search().position } else { -1 }
 }
 
-// Each attempt has the text of the search before it.
-pub spec fn know_what_they_follow(linked: [Attempt]) -> Bool {
-  every index, attempt in linked {
-    if index == 0 {
-      attempt.follows == ""
-    } else {
-      attempt.follows == linked[index - 1].last_search().word.text
-    }
-  }
-}
-
 // These are some of the visit's searches as they happened, with none left out between them.
 pub spec fn Visit.has_run(self, searches: [Search]) -> Bool {
   every index, search in searches {
@@ -195,6 +196,7 @@ pub spec fn Visit.has_run(self, searches: [Search]) -> Bool {
       and search.at == at
       and search.has_results == (results > 0)
       and search.is_midway == @is_midway(search.position)
+      and search.is_remnant == @is_remnant(search.position)
       and @words.get(search.position) == search.word
       and (index == 0 or @search_before(search.position) == searches[index - 1].position)
   }
@@ -219,27 +221,6 @@ spec fn Visit.opens(self, at: Int, search: Search, headword: Text) -> Bool {
     and opened == headword
     and @search_before(at) == search.position
     and search.has_results
-}
-
-// Which search an attempt ended on
-
-// The visitor reached the search by rubbing out, and went on to rub out more.
-pub spec fn is_only_passed(searches: [Search], index: Int) -> Bool {
-  text = searches.get(index)?.word.text else return false
-  is_rubbed_down_to(searches, index) and any after in index + 1..searches.size {
-    text.starts_with(searches[after].word.text)
-      and searches[after].word.text != text
-      and every at in index..after { searches[at].word.text == text }
-  }
-}
-
-// The site may have sent the search several times.
-pub spec fn is_rubbed_down_to(searches: [Search], index: Int) -> Bool {
-  decreases max(index, 0)
-
-  text = searches.get(index)?.word.text else return false
-  before = searches.get(index - 1)?.word.text else return false
-  before.starts_with(text) and (before != text or is_rubbed_down_to(searches, index - 1))
 }
 
 // Which searches share an attempt

@@ -1,15 +1,16 @@
 // What's worked out once for a visit, so that looking ahead from each of its searches stays cheap.
 // A visit that goes back and forth between two words is followed to its end from every one of them.
-import ./beginnings { Span, is_shortened, spans }
+import ./beginnings { Span, spans }
 import ./event { Event }
 import ./linking { Visit }
+import ./rubbing_out
 import ./spelling { Speller, Word }
 
 // Compares with its visit's other searches as its Word does, but without reading their letters.
 pub type Outline {
   key: Span,
   text: Span,
-  pub readonly is_remnant: Bool,  // It was reached by rubbing out, or repeats a search that was.
+  pub readonly is_remnant: Bool,  // as rubbing_out.stet defines it
 }
 
 pub fn Outline.has_key_of(self, other: Outline) -> Bool { @key.from == other.key.from }
@@ -51,7 +52,7 @@ pub fn Lookahead.new(
 
   texts = spans(words.map(word => word.text[..]))
   spec visit = Visit { events, words, speller, window }
-  remnants = remnants_of(events, words, proof_only(visit))
+  remnants = rubbing_out.remnants_of(events, words, window, proof_only(visit))
   Lookahead {
     outlines: List.filled_by(words.size, at => {
       Outline { key: keys[at], text: texts[at], is_remnant: remnants[at] }
@@ -59,27 +60,6 @@ pub fn Lookahead.new(
     keys,
     passages: passages_of(events, window, proof_only(visit)),
   }
-}
-
-fn remnants_of(events: [Event], words: [Word], visit: ProofOnly<Visit>) -> List<Bool> {
-  proved require visit.events == events and visit.words == words and events.size == words.size
-  claim result.size == events.size and every at, found in result { found == visit.is_remnant(at) }
-
-  var remnants = List<Bool>(), latest: Int? = none
-  for index, event in events {
-    invariant (latest else -1) == visit.search_before(index)
-
-    text = words[index].text
-    remnants.push(
-      latest is some(search)
-        and (is_shortened(words[search].text, text)
-          or (remnants[search] and words[search].text == text))
-    )
-
-    if event.is_search() { latest = index }
-  }
-
-  remnants
 }
 
 fn passages_of(events: [Event], window: Duration, visit: ProofOnly<Visit>) -> List<Passage> {
@@ -92,8 +72,7 @@ fn passages_of(events: [Event], window: Duration, visit: ProofOnly<Visit>) -> Li
 
     passages.push(
       if latest is some(search) and event.at - events[search].at <= window {
-        is_found = events[search].action is :searched(_, results) and results > 0
-        if is_found and not event.is_search() { :opens_entry } else { :clear }
+        if events[search].has_results() and not event.is_search() { :opens_entry } else { :clear }
       } else {
         :late
       }

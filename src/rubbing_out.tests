@@ -36,6 +36,12 @@ test "a beginning of the search before still counts if it's respelled, and that'
   expect rows_of("whanaunga +61 whanau? whānau {rubbing}") == ["unconfirmed whanau 3"]
 }
 
+test "a remnant that's sent again after a pause or an entry was stopped at, and so isn't passed" {
+  expect rows_of("rorohiko rorohi? +61 rorohi? ror? r") == ["missing rorohi 3/3"]
+  expect rows_of("rorohiko rorohi >roro rorohi? ror? r") == ["missing rorohi 3/3"]
+  expect rows_of("rorohiko +61 rorohi? >roro rorohi? ror? r").is_empty()
+}
+
 test "a missing word that ends in a doubled vowel is still missing once it's rubbed out"
     with scenarios {
   with_visits(["pounamu"], [(5, "p po poo? po p"), (2, "p pō? p")], () => {

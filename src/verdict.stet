@@ -1,6 +1,7 @@
 // Decides what one attempt says about the dictionary.
 import ./attempts { Attempt, Search }
 import ./dictionary { Dictionary }
+import ./linking { is_passed }
 import ./spelling { Speller, Word }
 
 // A spelling that failed, and the entry that its retry led to.
@@ -104,21 +105,14 @@ pub fn judge(attempt: Attempt, dictionary: Dictionary, speller: Speller) -> Verd
 }
 
 // No longer search in the attempt begins with the word, either as stored or as the rules spell it,
-// and the visitor didn't just pass it while changing a letter or rubbing out the search before.
-// This calls none of the code's comparisons, so that it can't share their mistakes.
+// it isn't midway through a change in place, and the attempt didn't begin by passing it. This calls
+// none of the code's comparisons, so that it can't share their mistakes.
 spec fn is_whole(search: Search, attempt: Attempt) -> Bool {
   word = search.word
-  not search.is_midway and not is_passed(word, attempt) and every other in attempt.searches {
-    not is_cut_short(word.text, other.word.text) and not is_cut_short(word.key, other.word.key)
-  }
-}
-
-spec fn is_passed(word: Word, attempt: Attempt) -> Bool {
-  word.text == attempt.searches[0].word.text
-    and is_cut_short(word.text, attempt.follows)
-    and any next, other in attempt.searches {
-      is_cut_short(other.word.text, word.text)
-        and every at in 0..next { attempt.searches[at].word.text == word.text }
+  not search.is_midway
+    and not (word.text == attempt.searches[0].word.text and is_passed(attempt.searches, 0))
+    and every other in attempt.searches {
+      not is_cut_short(word.text, other.word.text) and not is_cut_short(word.key, other.word.key)
     }
 }
 
