@@ -25,6 +25,12 @@ pub fn Outline.is_beginning_of(self, longer: Outline) -> Bool {
       or (longer.text.starts_with(@text) and @text.from != longer.text.from))
 }
 
+// A search that repeats or extends an earlier one takes its place. A remnant never does, though the
+// rules may spell the two the same, as they do "kereruu" and "kereru".
+pub fn Outline.replaces(self, earlier: Outline) -> Bool {
+  @starts_with(earlier) and not @is_remnant
+}
+
 // Whether an attempt can go on through an event, or has to stop there.
 pub type Passage = clear | late | opens_entry
 

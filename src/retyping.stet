@@ -58,18 +58,15 @@ pub fn find_end(
     if index == stop { break }
     if not events[index].is_search() { continue }  // This entry was reached some other way.
 
-    // A search that repeats or extends the first takes its place.
+    // A search may replace the first, go back over either word, leave them both, or type on.
     word = outlines[index]
-    if typed.is_empty() and word.starts_with(outlines[from]) and not word.is_remnant { return from }
-
+    if typed.is_empty() and word.replaces(outlines[from]) { return from }
     if outlines[from].starts_with(word) { continue }
     if typed.last() is some(longest) {
-      if word.is_beginning_of(outlines[longest]) { continue }
-      if not word.starts_with(outlines[longest]) { break }
-      if word.has_key_of(outlines[longest]) {
-        if word.is_remnant { continue }  // "kereru" is only passed in rubbing out "kereruu".
-        _ = typed.pop()
-      }
+      so_far = outlines[longest]
+      if so_far.starts_with(word) and not word.replaces(so_far) { continue }
+      if not word.starts_with(so_far) { break }
+      if word.has_key_of(so_far) { _ = typed.pop() }
     }
 
     typed.push(index)
