@@ -48,6 +48,16 @@ pub fn passed_of(searches: [Search]) -> List<Bool> {
   var passed = List.filled(searches.size, false)
   var next: Int? = none  // the next search that has a different text
   for index, search in reverse searches {
+    invariant passed.size == searches.size
+    invariant every at in index..searches.size { passed[at] == is_passed(searches, at) }
+    invariant every at in index..(next else searches.size) {
+      searches[at].word.text == searches[index].word.text
+    }
+
+    invariant if next is some(at) {
+      index < at < searches.size and searches[at].word.text != searches[index].word.text
+    }
+
     text = search.word.text
     if index + 1 < searches.size and searches[index + 1].word.text != text { next = index + 1 }
     passed[index] =
