@@ -1,4 +1,6 @@
-// Links a visit's searches into attempts to find one word.
+// Links a visit's searches into attempts to find one word. `Attempt.is_joined_by` is the rule.
+part linking_lemmas
+
 import ./beginnings { Beginnings, is_shortened }
 import ./event { Event }
 import ./in_place
@@ -111,21 +113,6 @@ pub fn Attempt.is_open_at(self, at: Moment, window: Duration) -> Bool {
   @opened.is_empty() and at - @last_search().at <= window
 }
 
-fn Attempt.is_retried_by(self, word: Word, speller: Speller) -> Bool {
-  claim result == is_retry_of(@searches, word, speller)
-
-  // Starting a new attempt never leaves a beginning behind to be taken for a whole word.
-  claim if @last_search().is_half_of(word) { result or @is_half_typed(@last_search()) }
-
-  if @aim.is_beginning_of(word) or word.is_beginning_of(@aim) { return true }
-
-  // A shortened search can be respelled too, but typing on from it starts a different word.
-  previous = @last_search()
-  speller.are_alike(@aim, word)
-    or ((previous.is_midway or speller.are_alike(previous.word, word))
-      and not previous.word.is_beginning_of(word))
-}
-
 fn Attempt.add_retry(edit self, take search: Search) {
   if not search.is_midway and not search.word.is_beginning_of(@aim) { @aim = search.word }
   @searches.push(search)
@@ -152,7 +139,7 @@ pub fn link(events: [Event], speller: Speller, window: Duration) -> List<Attempt
   words = spell(events, speller)
   linked = link_words(events, words, speller, window)
   prove every attempt in linked { is_drawn_from(attempt, events) } by {
-    linking.run_is_drawn_from(Visit { events, words, speller, window }, attempt)
+    run_is_drawn_from(Visit { events, words, speller, window }, attempt)
   }
 
   linked
@@ -191,29 +178,11 @@ fn link_words(events: [Event], words: [Word], speller: Speller, window: Duration
   for index, event in events {
     invariant attempts.sum(attempt => attempt.searches.size)
       == events[..index].count(done => done.action is :searched(_, _))
-    invariant visit.is_covered_by(attempts, index)
-    invariant every attempt in attempts { visit.has_run(attempt.searches) }
-    invariant every attempt in attempts { visit.has_entries(attempt, index) }
+    invariant visit.is_linked_until(attempts, index)
+    invariant has_looked_ahead(visit, attempts, index, retyped_until)
 
-    // The prover finds this one by itself, but it's half of what linking promises.
-    invariant every attempt in attempts { visit.is_chain(attempt.searches) }
-    invariant every i in 1..attempts.size {
-      visit.may_end(attempts[i - 1], attempts[i].searches[0])
-    }
-
-    invariant every i in 1..attempts.size {
-      not visit.cuts_short(attempts[i - 1], attempts[i].searches[0])
-    }
-
-    // `retyped_until` reaches as far as any plain retyping, and only as far as some retyping.
-    invariant if attempts.last() is some(attempt) {
-      visit.retypings_end_by(attempt.searches, retyped_until)
-        and (retyped_until < index or visit.completes_retyping(attempt.searches, retyped_until))
-    } else {
-      retyped_until == 0
-    }
-
-    latest = attempts.size - 1
+    spec before = attempts
+    spec known_until = retyped_until
     match event.action {
       :searched(_, results) => {
         search = Search {
@@ -225,55 +194,74 @@ fn link_words(events: [Event], words: [Word], speller: Speller, window: Duration
           position: proof_only(index),
         }
 
-        proof if latest >= 0 and index <= retyped_until {
-          linking.retyping_keeps_open(visit, attempts[latest], index, retyped_until)
-        }
-
-        proof if latest >= 0 {
-          linking.another_search(visit, attempts[latest].searches, search, retyped_until)
-        }
-
-        is_retry = latest >= 0
-          and attempts[latest].is_open_at(search.at, window)
-          and (index <= retyped_until
-            or search.is_midway
-            or attempts[latest].is_retried_by(search.word, speller))
-        prove if latest >= 0 and not is_retry { visit.may_end(attempts[latest], search) }
-        prove if latest >= 0 and not attempts[latest].opened.is_empty() {
-          attempts[latest].last_search().has_results
-        }
-
-        prove if latest >= 0 and not is_retry { not visit.cuts_short(attempts[latest], search) }
-        prove if latest >= 0 { visit.has_entries(attempts[latest], index + 1) }
-
-        // Anything that came after a search with results would have ended the attempt.
-        prove if is_retry
-            and attempts[latest].last_search().has_results
-            and attempts[latest].last_search().position + 1 < index {
-          not visit.is_search(attempts[latest].last_search().position + 1)
-            and not attempts[latest].opened.is_empty()
-        }
-
-        prove if is_retry { visit.may_follow(attempts[latest].searches, search) }
-        if is_retry { attempts[latest].add_retry(search) } else { attempts.push(Attempt(search)) }
-
-        spec searches = attempts[attempts.size - 1].searches
-        prove linking.is_typed_out(searches, searches.size - 1)
-          == (attempts[attempts.size - 1].aim.text == words[index].text)
-
-        // What's left of a word that's being rubbed out resembles too many others to be followed.
-        may_be_retyped = not is_retry or not lookahead.outlines[index].is_remnant
-        if attempts[attempts.size - 1].aim.text == words[index].text and may_be_retyped {
+        add_search(edit attempts, search, is_retyping: index <= retyped_until, speller, window)
+        if attempts.last() is some(latest) and latest.may_be_retyped() {
           end = retyping.find_end(events, words, lookahead, index, speller, window)
           retyped_until = max(retyped_until, end)
         }
+
+        proof search_is_linked(visit, before, attempts, known_until)
+        proof looks_far_enough(visit, before, attempts, known_until, retyped_until)
       }
-      :opened(headword) => if latest >= 0 {
-        attempts[latest].add_opened(headword)
-        prove visit.has_entries(attempts[latest], index + 1)
+      :opened(headword) => {
+        if edit attempts.last() is some(latest) { latest.add_opened(headword) }
+        proof entry_is_linked(visit, before, attempts, index)
       }
     }
   }
 
   attempts
+}
+
+// The search joins the latest attempt, or else begins a new one.
+fn add_search(
+  edit attempts: List<Attempt>,
+  take search: Search,
+  is_retyping: Bool,
+  speller: Speller,
+  window: Duration,
+) {
+  claim has_added(old attempts, attempts, old search, is_retyping, speller, window)
+
+  if edit attempts.last() is some(latest)
+      and latest.is_joined_by(search, is_retyping, speller, window) {
+    latest.add_retry(search)
+  } else {
+    attempts.push(Attempt(search))
+  }
+}
+
+// The rule that links searches. `is_retyping` says that looking ahead from one of this attempt's
+// searches showed this one to be on the way to a like spelling.
+fn Attempt.is_joined_by(
+  self,
+  search: Search,
+  is_retyping: Bool,
+  speller: Speller,
+  window: Duration,
+) -> Bool {
+  @is_open_at(search.at, window)
+    and (is_retyping or search.is_midway or @is_retried_by(search.word, speller))
+}
+
+fn Attempt.is_retried_by(self, word: Word, speller: Speller) -> Bool {
+  claim result == is_retry_of(@searches, word, speller)
+
+  // Starting a new attempt never leaves a beginning behind to be taken for a whole word.
+  claim if @last_search().is_half_of(word) { result or @is_half_typed(@last_search()) }
+
+  if @aim.is_beginning_of(word) or word.is_beginning_of(@aim) { return true }
+
+  // A shortened search can be respelled too, but typing on from it starts a different word.
+  previous = @last_search()
+  speller.are_alike(@aim, word)
+    or ((previous.is_midway or speller.are_alike(previous.word, word))
+      and not previous.word.is_beginning_of(word))
+}
+
+// Returns whether a retyping could start from the last search. A remnant resembles too many other
+// words for that, unless it's all that the attempt has.
+fn Attempt.may_be_retyped(self) -> Bool {
+  last = @last_search()
+  last.word.text == @aim.text and (not last.is_remnant or @searches.size == 1)
 }

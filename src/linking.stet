@@ -1,6 +1,5 @@
 // What it means for a visit's searches to be linked rightly. The claims in attempts.stet and
 // retyping.stet use these terms, which are apart from the code so that one slip can't change both.
-part linking_lemmas
 
 import ./attempts { Attempt, Search }
 import ./event { Event }
@@ -11,11 +10,14 @@ import ./spelling { Speller, Word }
 pub spec data Visit { events: List<Event>, words: List<Word>, speller: Speller, window: Duration }
 
 pub spec fn Visit.is_linked_as(self, linked: [Attempt]) -> Bool {
+  @is_linked_until(linked, @events.size)
+}
+
+// The events before `until` have been linked rightly.
+pub spec fn Visit.is_linked_until(self, linked: [Attempt], until: Int) -> Bool {
   // The attempts have each of the visit's searches once and in order, with the entries they led to.
-  @is_covered_by(linked, @events.size)
-    and (every attempt in linked {
-      @has_run(attempt.searches) and @has_entries(attempt, @events.size)
-    })
+  @is_covered_by(linked, until)
+    and (every attempt in linked { @has_run(attempt.searches) and @has_entries(attempt, until) })
     // A search joins an attempt only if it's a quick retry, or on the way to one.
     and (every attempt in linked { @is_chain(attempt.searches) })
     // A beginning is never cut off from the longer search that would show it to be half typed.
@@ -266,7 +268,7 @@ pub spec fn Visit.may_follow(self, earlier: [Search], search: Search) -> Bool {
 }
 
 // The search was typed out, and not reached by rubbing a doubled letter off another of these.
-spec fn Visit.may_be_retyped(self, searches: [Search], index: Int) -> Bool {
+pub spec fn Visit.may_be_retyped(self, searches: [Search], index: Int) -> Bool {
   is_typed_out(searches, index) and (index == 0 or not @is_remnant(searches[index].position))
 }
 
