@@ -179,6 +179,8 @@ fn link_words(events: [Event], words: [Word], speller: Speller, window: Duration
     invariant attempts.sum(attempt => attempt.searches.size)
       == events[..index].count(done => done.action is :searched(_, _))
     invariant visit.is_linked_until(attempts, index)
+
+    // The prover finds this one by itself, but it's what `retyped_until` means.
     invariant has_looked_ahead(visit, attempts, index, retyped_until)
 
     spec before = attempts

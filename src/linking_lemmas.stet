@@ -99,9 +99,6 @@ proof fn search_is_linked(visit: Visit, before: [Attempt], after: [Attempt], unt
   prove visit.is_covered_by(after, at + 1)
   prove every attempt in after { visit.has_run(attempt.searches) }
   prove every attempt in after { visit.has_entries(attempt, at + 1) }
-  prove every attempt in after { visit.is_chain(attempt.searches) }
-  prove every i in 1..after.size { visit.may_end(after[i - 1], after[i].searches[0]) }
-  prove every i in 1..after.size { not visit.cuts_short(after[i - 1], after[i].searches[0]) }
 }
 
 // `further` is `retyped_until` after looking ahead from the new search, if it may be retyped.
@@ -142,7 +139,6 @@ proof fn looks_far_enough(
   }
 
   prove added.may_be_retyped() == visit.may_be_retyped(added.searches, added.searches.size - 1)
-  prove visit.retypings_end_by(added.searches, further)
 }
 
 proof fn entry_is_linked(visit: Visit, before: [Attempt], after: [Attempt], at: Int) {

@@ -48,8 +48,6 @@ pub fn passed_of(searches: [Search]) -> List<Bool> {
   var passed = List.filled(searches.size, false)
   var next: Int? = none  // the next search that has a different text
   for index, search in reverse searches {
-    invariant passed.size == searches.size
-    invariant every at in index..searches.size { passed[at] == is_passed(searches, at) }
     invariant every at in index..(next else searches.size) {
       searches[at].word.text == searches[index].word.text
     }
