@@ -105,7 +105,8 @@ pub fn Attempt.whole_failures(self) -> List<Search> {
 // An entry or a pause ends an attempt, but its word stays in the site's box. Rubbing that out
 // begins the next attempt with a remnant, which no longer search there shows to be half typed.
 fn Attempt.first_if_passed(self) -> Str? {
-  if passed_of(@searches)[0] { @searches[0].word.text } else { none }
+  first = @searches[0]
+  if first.is_remnant and passed_of(@searches)[0] { first.word.text } else { none }
 }
 
 // Returns whether the visitor still had nothing, and hadn't yet given up, at that time.

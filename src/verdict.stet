@@ -86,7 +86,8 @@ pub fn judge(attempt: Attempt, dictionary: Dictionary, speller: Speller) -> Verd
         or is_respelling(attempt.last_typed(), word, attempt, speller))
   }
 
-  misses = find_misses(attempt)
+  last = attempt.last_typed()
+  misses = find_misses(attempt, last)
   if misses.last_where(search => dictionary.is_to_write(search.word.text)) is some(wanted) {
     return :missing(wanted.word)
   }
@@ -98,7 +99,6 @@ pub fn judge(attempt: Attempt, dictionary: Dictionary, speller: Speller) -> Verd
   miss = misses.last() else return :settled
   if dictionary.has(miss.word.text) { return :settled }
 
-  last = attempt.last_typed()
   is_familiar = not dictionary.matches(miss.word).is_empty()
     or (worked(last, attempt) and speller.are_alike(miss.word, last.word))
   if is_familiar { :unconfirmed(miss.word) } else { :missing(miss.word) }
@@ -190,10 +190,10 @@ spec fn is_earned(
 }
 
 // A search that worked when it was simply repeated wasn't at fault.
-fn find_misses(attempt: Attempt) -> List<Search> {
+fn find_misses(attempt: Attempt, last: Search) -> List<Search> {
+  proved require last == attempt.last_typed()
   claim identical(result, attempt.searches.filter(search => is_unanswered(search, attempt)))
 
-  last = attempt.last_typed()
   var misses = attempt.whole_failures()
   misses.retain(search => not (last.has_results and last.word.text == search.word.text))
   proof filter_twice(
