@@ -1,5 +1,5 @@
 // Follows a dictionary's failed searches to their retries, and tells its editors what to write
-// next. NOTES.md lists what must always hold, and README.md says what checks each rule.
+// next. NOTES.md lists what must always hold, and README.md says what's proved.
 
 import cores
 import settings
